@@ -1,0 +1,14 @@
+# Notes
+
+## Open questions about the spec
+- **Which rank does a quantile mean?** The spec allows "for rounding to whole ranks", and doesn't say which way. Quantile q of n values means rank ⌈q × n⌉, counting from 1, and quantile 0 means rank 1. So the median of 1, 2, 3, 4 is 2.
+- **Does a value's rank count its equals?** No. The spec asks "how many values fall below another", so it counts those that are strictly below.
+- **Which part does a cut belong to?** The one before it, since a cut is the quantile at that point.
+
+## Rules that must always hold
+1. A quantile, a rank or a cut is never further from what sorting the whole stream would give than the error that I chose, whatever order my values came in.
+2. Every value that I get back is one that I put in.
+3. The minimum, the maximum and the count are exact.
+4. Asking for a higher quantile never gives me a lower value.
+5. For a fixed error, memory grows only with the logarithm of the count, whatever order my values came in.
+6. A value that can't be compared, such as NaN, never spoils my other answers.
