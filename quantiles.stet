@@ -2,3 +2,115 @@
 // that's too long to keep.
 
 pub module
+
+import ./samples { Sample, merged, nearest }
+
+// Fractions are decimal, so that 0.07 of 100 values is exactly 7.
+pub type Billionths = Decimal(9)
+
+// A share of the stream, such as 0.99 for the 99th percentile.
+pub type Fraction = Billionths where 0 <= it <= 1
+
+// How far off an answer's rank may be, as a share of the count. It can't be 0, since exact answers
+// need the whole stream.
+pub type RankError = Billionths where 0 < it < 1
+
+// The units that make up a Fraction of 1.
+const whole = 1_000_000_000
+
+// Rounds a float to nine places. Returns none if that isn't from 0 to 1.
+pub fn Fraction.near(number: F64) -> Fraction? {
+  Fraction.of(try Billionths.from_float(number, :half_even))
+}
+
+// Rounds a float to nine places. Returns none if that isn't between 0 and 1.
+pub fn RankError.near(number: F64) -> RankError? {
+  RankError.of(try Billionths.from_float(number, :half_even))
+}
+
+// The failure for a value that has no place in the order, since it isn't at most itself.
+pub data Incomparable {}
+
+Incomparable is Shown {
+  fn text(self) -> Text {
+    "the value can't be ordered: it holds a NaN, or the comparison uses < in place of <="
+  }
+}
+
+pub type Summary<T: Owned + Copy> {
+  pub readonly error: RankError,
+  // How many values have been added.
+  pub readonly count: Size,
+  at_most: fn(T, T) -> Bool,
+  samples: List<Sample<T>>,
+  // The latest values, as they came. They join the samples once there's a whole batch.
+  pending: List<T>,
+}
+
+// Returns an empty summary that orders values as `<` does.
+pub fn Summary.new<T: Owned + Copy + Ordered>(error: RankError) -> Summary<T> {
+  Summary.ordered_by(error, natural_order)
+}
+
+fn natural_order<T: Ordered>(a: T, b: T) -> Bool { a <= b }
+
+// Returns an empty summary with an order of your own. `at_most(a, b)` is like `a <= b`: it's true
+// if a comes before b or ties with it. That's how a NaN can be told from a tie, and refused.
+pub fn Summary.ordered_by(error: RankError, take at_most: fn(T, T) -> Bool) -> Summary<T> {
+  Summary { error, count: 0, at_most, samples: [], pending: [] }
+}
+
+// Adds a value to the stream. One that's refused leaves the summary as it was.
+pub fn Summary.add(edit self, take value: T) fails Incomparable {
+  if not @at_most(value, value) { fail Incomparable {} }
+  @pending.push(value)
+  @count += 1
+  if @pending.size < whole.ceil_div(@error.units) { return }
+
+  sort(edit @pending, @at_most)
+  @samples = merged(replace(edit @samples, []), @pending, @at_most)
+  @pending.clear()
+}
+
+// Returns the value that a fraction of the stream is at or below, or none if the stream is empty.
+// Each call takes a pass over the summary, so use `quantiles` to ask for many.
+pub fn Summary.quantile(self, fraction: Fraction) -> T? {
+  if @count == 0 { return none }
+  value_at(@all_samples(), rank_at(fraction.units, whole, @count))
+}
+
+// Returns the quantile for each fraction, or none if the stream is empty.
+pub fn Summary.quantiles(self, fractions: [Fraction]) -> List<T>? {
+  if @count == 0 { return none }
+  samples = @all_samples()
+  fractions.map(fraction => value_at(samples, rank_at(fraction.units, whole, @count)))
+}
+
+// Returns the exact minimum, or none if the stream is empty.
+pub fn Summary.min(self) -> T? { @quantile(0) }
+
+// Returns the exact maximum, or none if the stream is empty.
+pub fn Summary.max(self) -> T? { @quantile(1) }
+
+// Returns samples that cover the pending values too. It works on copies, so that asking a question
+// never changes a later answer.
+fn Summary.all_samples(self) -> List<Sample<T>> {
+  var batch = copy @pending
+  sort(edit batch, @at_most)
+  merged(@samples, batch, @at_most)
+}
+
+fn sort<T: Owned + Copy>(edit values: List<T>, at_most: fn(T, T) -> Bool) {
+  values.sort_with((a, b) => not at_most(b, a))
+}
+
+fn value_at<T: Owned + Copy>(samples: [Sample<T>], rank: Int) -> T {
+  samples[nearest(samples, rank)].value
+}
+
+// Returns the lowest rank that has `part / parts` of the values at or below it.
+fn rank_at(part: Int, parts: Int, count: Size) -> Int {
+  require 0 <= part <= parts, parts >= 1
+
+  max(count.mul_div(part, parts, :ceiling) else never, 1)
+}

@@ -39,3 +39,21 @@ pub fn merged<T: Owned + Copy>(
 
   out
 }
+
+// Returns the position of the sample whose bounds stray least from a rank.
+pub fn nearest<T: Owned>(samples: [Sample<T>], rank: Int) -> Int {
+  require samples.size > 0
+
+  // This finds the first gap whose middle isn't below the rank, and takes the sample before it.
+  var low = 0, high = samples.size - 1
+  while low < high {
+    middle = (low + high) / 2
+    if samples[middle].min_rank + samples[middle + 1].max_rank < 2 * rank {
+      low = middle + 1
+    } else {
+      high = middle
+    }
+  }
+
+  low
+}

@@ -25,3 +25,8 @@ test "a new value goes after its equals" {
   expect merged(samples, [10, 30], ascending)
     == samples_of([(10, 1, 1), (10, 2, 8), (30, 9, 9), (30, 10, 10)])
 }
+
+test "the nearest sample is the one with the least error in the worst case" {
+  samples = samples_of([(10, 1, 1), (20, 3, 5), (30, 8, 8)])
+  expect [1, 2, 3, 4, 5, 6, 7, 8].map(rank => nearest(samples, rank)) == [0, 0, 0, 1, 1, 2, 2, 2]
+}

@@ -1,0 +1,60 @@
+fn summary_of<T: Owned + Copy + Ordered>(error: RankError, values: [T]) -> Summary<T> {
+  var summary = Summary<T>.new(error)
+  for value in values { summary.add(value) }
+  summary
+}
+
+test "an empty summary has no quantiles" {
+  summary = Summary<Int>.new(0.01)
+  expect summary.count == 0 and summary.min() is none and summary.max() is none
+  expect summary.quantile(0.5) is none and summary.quantiles([0.5]) is none
+}
+
+test "one value is every quantile" {
+  summary = summary_of(each(0.000000001, 0.5, 0.999999999), [7])
+  expect summary.quantiles([0, 0.000000001, 0.5, 1]) == [7, 7, 7, 7]
+}
+
+test "a quantile is rounded up to a whole rank" {
+  summary = summary_of(0.01, [4, 2, 1, 3])
+  expect summary.quantiles([0, 0.25, 0.250000001, 0.5, 0.75, 0.76, 1]) == [1, 1, 2, 2, 3, 4, 4]
+}
+
+test "percentiles of 1 to 100 aren't thrown off by binary fractions" {
+  summary = summary_of(0.001, List.filled_by(100, i => 100 - i))
+  expect summary.quantiles([0.99, 0.07, 0.57, 0.07]) == [99, 7, 57, 7]
+  expect summary.quantile(Fraction.near(0.07) else panic("in range")) == 7
+}
+
+test "an error or a fraction that's out of range is refused where it's made" {
+  expect Fraction.near(each(-0.1, 1.1, F64.nan())) is none
+  expect RankError.near(each(0.0, 1e-10, 1.0)) is none
+  expect RankError.near(0.01) == 0.01
+}
+
+test "a NaN is refused and changes nothing, while infinities are ordinary values" {
+  var summary = summary_of(0.25, [2.0, F64.infinity(), -F64.infinity()])
+  expect summary.add(F64.nan()) fails Incomparable {}
+  expect summary.count == 3
+  expect summary.quantiles([0, 0.5, 1]) == [-F64.infinity(), 2.0, F64.infinity()]
+}
+
+test "a NaN inside a value is refused too" {
+  var summary = Summary<(Int, F64)>.new(0.1)
+  expect summary.add((1, F64.nan())) fails Incomparable {}
+}
+
+fn is_no_longer(a: Text, b: Text) -> Bool { a.size <= b.size }
+
+test "a caller can bring an order of their own" {
+  var summary = Summary<Text>.ordered_by(0.1, is_no_longer)
+  for word in ["alpha", "pi", "eta"] { summary.add(word) }
+  expect summary.min() == "pi" and summary.quantile(0.5) == "eta" and summary.max() == "alpha"
+}
+
+fn is_shorter(a: Text, b: Text) -> Bool { a.size < b.size }
+
+test "a comparison that uses < by mistake is caught at the first value" {
+  var summary = Summary<Text>.ordered_by(0.1, is_shorter)
+  expect summary.add("pi") fails Incomparable {}
+}
