@@ -3,7 +3,7 @@
 
 pub module
 
-import ./samples { Sample, merged, nearest }
+import ./samples { Sample, estimate_below, merged, nearest }
 
 // Fractions are decimal, so that 0.07 of 100 values is exactly 7.
 pub type Billionths = Decimal(9)
@@ -14,6 +14,8 @@ pub type Fraction = Billionths where 0 <= it <= 1
 // How far off an answer's rank may be, as a share of the count. It can't be 0, since exact answers
 // need the whole stream.
 pub type RankError = Billionths where 0 < it < 1
+
+pub type PartCount = Size where it >= 1
 
 // The units that make up a Fraction of 1.
 const whole = 1_000_000_000
@@ -91,6 +93,21 @@ pub fn Summary.min(self) -> T? { @quantile(0) }
 
 // Returns the exact maximum, or none if the stream is empty.
 pub fn Summary.max(self) -> T? { @quantile(1) }
+
+// Returns roughly how many values are strictly below this one, which needn't be in the stream.
+pub fn Summary.rank(self, value: T) -> Int fails Incomparable {
+  if not @at_most(value, value) { fail Incomparable {} }
+  estimate_below(@samples, value, @at_most) + @pending.count(other => not @at_most(value, other))
+}
+
+// Returns the `parts - 1` values that cut the stream into equally populated parts, in order, or
+// none if the stream is empty. A part ends with its cut. A value that fills more than one part may
+// be several cuts, and the parts between those are empty.
+pub fn Summary.partition(self, parts: PartCount) -> List<T>? {
+  if @count == 0 { return none }
+  samples = @all_samples()
+  List.filled_by(parts - 1, index => value_at(samples, rank_at(index + 1, parts, @count)))
+}
 
 // Returns samples that cover the pending values too. It works on copies, so that asking a question
 // never changes a later answer.

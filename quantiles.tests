@@ -4,10 +4,11 @@ fn summary_of<T: Owned + Copy + Ordered>(error: RankError, values: [T]) -> Summa
   summary
 }
 
-test "an empty summary has no quantiles" {
+test "an empty summary has no quantiles or cuts, and nothing below any value" {
   summary = Summary<Int>.new(0.01)
   expect summary.count == 0 and summary.min() is none and summary.max() is none
   expect summary.quantile(0.5) is none and summary.quantiles([0.5]) is none
+  expect summary.partition(each(1, 4)) is none and summary.rank(3) == 0
 }
 
 test "one value is every quantile" {
@@ -26,6 +27,23 @@ test "percentiles of 1 to 100 aren't thrown off by binary fractions" {
   expect summary.quantile(Fraction.near(0.07) else panic("in range")) == 7
 }
 
+test "a rank counts the values that are strictly below" {
+  summary = summary_of(0.01, [20, 10, 20, 30, 20])
+  expect [5, 10, 15, 20, 25, 30, 35].map(value => summary.rank(value)) == [0, 0, 1, 1, 4, 4, 5]
+}
+
+test "each part ends with its cut" {
+  summary = summary_of<Text>(0.01, ["f", "a", "d", "b", "e", "c"])
+  expect summary.partition(1) == []
+  expect summary.partition(3) == ["b", "d"]
+  expect summary.partition(4) == ["b", "c", "e"]
+}
+
+test "cuts repeat when a value fills several parts, or there are more parts than values" {
+  expect summary_of(0.01, [1, 5, 5, 5, 5, 5, 5, 9]).partition(4) == [5, 5, 5]
+  expect summary_of(0.01, [1, 2]).partition(5) == [1, 1, 2, 2]
+}
+
 test "an error or a fraction that's out of range is refused where it's made" {
   expect Fraction.near(each(-0.1, 1.1, F64.nan())) is none
   expect RankError.near(each(0.0, 1e-10, 1.0)) is none
@@ -35,6 +53,7 @@ test "an error or a fraction that's out of range is refused where it's made" {
 test "a NaN is refused and changes nothing, while infinities are ordinary values" {
   var summary = summary_of(0.25, [2.0, F64.infinity(), -F64.infinity()])
   expect summary.add(F64.nan()) fails Incomparable {}
+  expect summary.rank(F64.nan()) fails Incomparable {}
   expect summary.count == 3
   expect summary.quantiles([0, 0.5, 1]) == [-F64.infinity(), 2.0, F64.infinity()]
 }

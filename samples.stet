@@ -57,3 +57,14 @@ pub fn nearest<T: Owned>(samples: [Sample<T>], rank: Int) -> Int {
 
   low
 }
+
+// Estimates how many of the sampled values are below a value, as the middle of the gap that it's
+// in.
+pub fn estimate_below<T: Owned>(samples: [Sample<T>], value: T, at_most: fn(T, T) -> Bool) -> Int {
+  next = samples.partition_point(sample => not at_most(value, sample.value))
+  if next == 0 { return 0 }
+  fewest = samples[next - 1].min_rank
+  if next == samples.size { return fewest }
+  most = samples[next].max_rank - 1
+  (fewest + most) / 2
+}
