@@ -1,0 +1,104 @@
+// Compares a summary's answers with those that come from sorting the whole stream.
+import quantiles { Fraction, RankError, Summary }
+import ./streams { Arrival, stream_of }
+
+const billion = 1_000_000_000
+
+// Expects a value to be in the stream, within some ranks of the one that's `part / parts` through
+// it.
+fn expect_near<T: Ordered>(sorted: [T], value: T, part: Int, parts: Int, allowed: Int) {
+  rank = max((sorted.size * part).ceil_div(parts), 1)
+  expect sorted[sorted.partition_point(other => other < value)] == value
+  expect sorted[max(rank - allowed, 1) - 1] <= value
+  expect value <= sorted[min(rank + allowed, sorted.size) - 1]
+}
+
+fn expect_accurate<T: Owned + Copy + Ordered>(summary: Summary<T>, stream: [T], probes: [T]) {
+  sorted = stream.sorted()
+  allowed = stream.size * summary.error.units / billion
+  expect summary.count == stream.size
+  expect summary.min() == sorted.first() and summary.max() == sorted.last()
+
+  for value in sorted + probes {
+    expect (summary.rank(value) - sorted.partition_point(other => other < value)).abs() <= allowed
+  }
+
+  if stream.is_empty() { return }
+
+  // There's a fraction for every rank.
+  fractions = List.filled_by(stream.size + 1, i => Fraction.units(billion * i / stream.size))
+  values = summary.quantiles(fractions) else panic("the stream isn't empty")
+  expect values.size == fractions.size and values.is_sorted()
+  for i, value in values {
+    expect_near(sorted, value, fractions[i].units, billion, allowed)
+  }
+
+  expect summary.quantile(fractions[stream.size / 3]) == values[stream.size / 3]
+
+  for parts in [1, 2, 7, stream.size + 3] {
+    cuts = summary.partition(parts) else panic("the stream isn't empty")
+    expect cuts.size == parts - 1 and cuts.is_sorted()
+    for i, cut in cuts { expect_near(sorted, cut, i + 1, parts, allowed) }
+  }
+}
+
+type Percent = Int where 1 <= it <= 99
+
+test "every answer is within the error, after every value" (percent: Percent, stream: List<i8>) {
+  var summary = Summary<i8>.new(RankError.units(percent * billion / 100))
+  for i, value in stream {
+    summary.add(value)
+    expect_accurate(summary, stream[..i + 1], [-128, -1, 0, 1, 127])
+  }
+}
+
+test "every answer is within the error for texts" (percent: Percent, stream: List<Text>) {
+  var summary = Summary<Text>.new(RankError.units(percent * billion / 100))
+  for value in stream { summary.add(value) }
+  expect_accurate(summary, stream, ["", "m"])
+}
+
+test "every answer is within the error for any floats" (percent: Percent, offered: List<F64>) {
+  var summary = Summary<F64>.new(RankError.units(percent * billion / 100))
+  for value in offered {
+    summary.add(value) catch _ { expect value.is_nan() }
+  }
+
+  expect_accurate(summary, offered.filter(value => not value.is_nan()), [-0.0, F64.infinity()])
+}
+
+test "every answer is within the error for every stream of six values from 0 to 3" {
+  error: RankError = each(0.2, 0.34, 0.5)
+  for code in 0..1 << 12 {
+    stream = List.filled_by(6, i => (code >> (2 * i)) & 3)
+    var summary = Summary<Int>.new(error)
+    for value in stream { summary.add(value) }
+    expect_accurate(summary, stream, [4])
+  }
+}
+
+test "every answer is within the error for long streams, whatever the arrival order" {
+  stream = stream_of(each(Arrival.all), 4_000)
+  var summary = Summary<Int>.new(each(0.3, 0.03, 0.002))
+  for i, value in stream {
+    summary.add(value)
+    if i % 999 == 0 {
+      expect_accurate(summary, stream[..i + 1], [-(1 << 50), 1 << 50])
+    }
+  }
+}
+
+fn has_no_later_decade(a: Int, b: Int) -> Bool { a / 10 <= b / 10 }
+
+test "values that tie without being equal share a range of ranks" {
+  stream = stream_of(:shuffled, 2_000).map(value => value % 1000)
+  var summary = Summary<Int>.ordered_by(0.02, has_no_later_decade)
+  for value in stream { summary.add(value) }
+
+  decades = stream.map(value => value / 10).sorted()
+  for i, cut in summary.partition(50) else [] {
+    expect stream.has(cut)
+    expect_near(decades, cut / 10, i + 1, 50, 40)
+    expect (summary.rank(cut) - decades.count(decade => decade < cut / 10)).abs() <= 40
+  }
+}
