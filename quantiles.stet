@@ -3,6 +3,7 @@
 
 pub module
 
+import ./compression { compressed, promote }
 import ./samples { Sample, estimate_below, merged, nearest }
 
 // Fractions are decimal, so that 0.07 of 100 values is exactly 7.
@@ -67,12 +68,27 @@ pub fn Summary.add(edit self, take value: T) fails Incomparable {
   if not @at_most(value, value) { fail Incomparable {} }
   @pending.push(value)
   @count += 1
-  if @pending.size < whole.ceil_div(@error.units) { return }
+
+  // A batch is just enough values to allow one more rank of error.
+  batch_size = whole.ceil_div(@error.units)
+  if @pending.size < batch_size { return }
 
   sort(edit @pending, @at_most)
-  @samples = merged(replace(edit @samples, []), @pending, @at_most)
+  promote(edit @samples, @count / batch_size)
+  samples = merged(replace(edit @samples, []), @pending, @at_most)
+  @samples = compressed(samples, 2 * tolerance_of(@error, @count) + 1)
   @pending.clear()
 }
+
+// Returns how many ranks an answer may be off by, which is the error times the count, rounded down.
+pub fn Summary.tolerance(self) -> Int { tolerance_of(@error, @count) }
+
+fn tolerance_of(error: RankError, count: Size) -> Int {
+  count.mul_div(error.units, whole, :floor) else never
+}
+
+// Returns how many values the summary holds, which is what its memory depends on.
+pub fn Summary.retained(self) -> Int { @samples.size + @pending.size }
 
 // Returns the value that a fraction of the stream is at or below, or none if the stream is empty.
 // Each call takes a pass over the summary, so use `quantiles` to ask for many.

@@ -77,3 +77,18 @@ test "a comparison that uses < by mistake is caught at the first value" {
   var summary = Summary<Text>.ordered_by(0.1, is_shorter)
   expect summary.add("pi") fails Incomparable {}
 }
+
+test "a long stream is kept in a few samples" {
+  summary = summary_of(0.01, List.filled_by(100_000, i => i))
+  expect summary.count == 100_000 and summary.tolerance() == 1000 and summary.retained() < 200
+}
+
+test "asking questions doesn't change later answers" (stream: List<i8>) {
+  var asked = Summary<i8>.new(0.2)
+  for value in stream {
+    asked.add(value)
+    _ = asked.partition(3)
+  }
+
+  expect asked.samples == summary_of(0.2, stream).samples
+}

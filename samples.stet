@@ -4,8 +4,8 @@
 // gap between two neighbors runs from the first one's `min_rank` to the second one's `max_rank`.
 // An answer that's read from the list is off by at most half of its widest gap.
 
-// Ranks count from 1.
-pub data Sample<T: Owned> { value: T, min_rank: Int, max_rank: Int }
+// Ranks count from 1. The band is about the base-2 logarithm of the sample's age in batches.
+pub data Sample<T: Owned> { value: T, min_rank: Int, max_rank: Int, band: Int = 0 }
 
 // Adds a sorted batch of new values to the samples. No gap gets wider, since a new value takes its
 // bounds from the samples on either side of it.

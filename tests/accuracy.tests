@@ -16,7 +16,7 @@ fn expect_near<T: Ordered>(sorted: [T], value: T, part: Int, parts: Int, allowed
 fn expect_accurate<T: Owned + Copy + Ordered>(summary: Summary<T>, stream: [T], probes: [T]) {
   sorted = stream.sorted()
   allowed = stream.size * summary.error.units / billion
-  expect summary.count == stream.size
+  expect summary.count == stream.size and summary.tolerance() == allowed
   expect summary.min() == sorted.first() and summary.max() == sorted.last()
 
   for value in sorted + probes {
