@@ -45,3 +45,16 @@ test "a sample's band is about the logarithm of its age, and never below a young
     }
   }
 }
+
+type Band = Int where 0 <= it <= 3
+type Gap = Int where 1 <= it <= 12
+
+// The bound on memory assumes this, so it's worked out here from the rules alone.
+test "one pass leaves nothing that could still be dropped" (bands: List<Band>, widest_gap: Gap) {
+  kept = compressed(samples_in(bands.map(band => Int(band))), widest_gap)
+  for i in 1..kept.size - 1 {
+    stays = kept[..i].find_last_where(sample => sample.band >= kept[i].band) else 0
+    expect kept[i].band > kept[i + 1].band
+      or kept[i + 1].max_rank - kept[stays].min_rank > widest_gap
+  }
+}

@@ -1,3 +1,5 @@
+import ./tests/memory { room_for }
+
 fn summary_of<T: Owned + Copy + Ordered>(error: RankError, values: [T]) -> Summary<T> {
   var summary = Summary<T>.new(error)
   for value in values { summary.add(value) }
@@ -91,4 +93,34 @@ test "asking questions doesn't change later answers" (stream: List<i8>) {
   }
 
   expect asked.samples == summary_of(0.2, stream).samples
+}
+
+type Aim = widest_gap | narrowest_gap | before_the_youngest | after_the_oldest | every_gap
+
+// Returns the position of the sample that an adversary puts its next value just after.
+fn target(aim: Aim, samples: [Sample<Int>], turn: Int) -> Int {
+  gaps = List.filled_by(samples.size - 1, i => samples[i + 1].max_rank - samples[i].min_rank)
+  found = match aim {
+    :widest_gap => gaps.find_max_by(gap => gap)
+    :narrowest_gap => gaps.find_min_by(gap => gap)
+    :before_the_youngest => samples[1..].find_min_by(sample => sample.band)
+    :after_the_oldest => samples[..gaps.size].find_max_by(sample => sample.band)
+    :every_gap => some(turn % gaps.size)
+  }
+
+  found else panic("there are two samples")
+}
+
+test "memory stays logarithmic against an adversary who can see the samples" {
+  aim = each(Aim.all)
+  batch_size = 20
+  var summary = summary_of(0.05, List.filled_by(batch_size, i => i))
+  for batch in 1..4096 {
+    // Only their order matters, so the values are spread out to leave room in each gap.
+    for i, edit sample in summary.samples { sample.value = 100 * i }
+    for i in 0..batch_size {
+      summary.add(100 * target(aim, summary.samples, batch * batch_size + i) + i + 1)
+      expect summary.retained() <= room_for(summary.count, batch_size)
+    }
+  }
 }
