@@ -5,11 +5,16 @@
 // - A sample is only dropped if the next one is in the same band or an older one.
 // - It takes with it the whole run of younger samples just before it, or else it stays.
 
-import ./samples { Sample }
+import ./samples { Sample, is_ranked, starts_well }
 
 // Moves samples up a band as they age. Those in band b move at each batch whose number is a
 // multiple of 2^b, so each band lasts about twice as long as the one before, and is never split up.
 pub fn promote<T: Owned>(edit samples: List<Sample<T>>, batch_number: Int) {
+  claim samples.size == (old samples).size
+  claim every i, sample in samples {
+    identical(sample, Sample { ..(old samples)[i], band: sample.band })
+  }
+
   highest_due = batch_number.trailing_zeros()
   for edit sample in samples {
     if sample.band <= highest_due { sample.band += 1 }
@@ -19,10 +24,48 @@ pub fn promote<T: Owned>(edit samples: List<Sample<T>>, batch_number: Int) {
 // Drops samples until no more can go without leaving a gap that's wider than `widest_gap`. The
 // first and the last always stay.
 pub fn compressed<T: Owned>(take samples: List<Sample<T>>, widest_gap: Int) -> List<Sample<T>> {
+  spec all = old samples
+  spec count = if all.size == 0 { 0 } else { all[all.size - 1].min_rank }
+
+  claim every sample in result {
+    any other in all { identical(other, sample) }
+  }
+
+  claim if is_ranked(all, count, widest_gap) { is_ranked(result, count, widest_gap) }
+
   var kept = List<Sample<T>>()
   kept.reserve(samples.size)
-  for next in take samples {
-    while droppable_from(kept, next, widest_gap) is some(start) { kept.truncate(start) }
+  for at, next in take samples {
+    invariant every sample in kept {
+      any other in all { identical(other, sample) }
+    }
+
+    invariant if at == 0 {
+      kept.size == 0
+    } else {
+      kept.size > 0 and identical(kept[kept.size - 1], all[at - 1])
+    }
+
+    invariant if is_ranked(all, count, widest_gap) { starts_well(kept, widest_gap) }
+
+    while droppable_from(kept, next, widest_gap) is some(start) {
+      invariant every sample in kept {
+        any other in all { identical(other, sample) }
+      }
+
+      invariant (at == 0) == (kept.size == 0)
+      invariant if is_ranked(all, count, widest_gap) { starts_well(kept, widest_gap) }
+      invariant if is_ranked(all, count, widest_gap) and at > 0 {
+        kept[kept.size - 1].min_rank < next.min_rank
+          and kept[kept.size - 1].max_rank < next.max_rank
+          and next.max_rank - kept[kept.size - 1].min_rank <= widest_gap
+      }
+
+      decreases kept.size
+
+      kept.truncate(start)
+    }
+
     kept.push(next)
   }
 
@@ -32,6 +75,10 @@ pub fn compressed<T: Owned>(take samples: List<Sample<T>>, widest_gap: Int) -> L
 // If the last sample that's kept can be dropped in favor of the next, returns where the run of
 // samples that goes with it starts.
 fn droppable_from<T: Owned>(kept: [Sample<T>], next: Sample<T>, widest_gap: Int) -> Int? {
+  claim if result is some(start) {
+    1 <= start < kept.size and next.max_rank - kept[start - 1].min_rank <= widest_gap
+  }
+
   band = (try kept.last()).band
   if band > next.band { return none }
   for start in reverse 1..kept.size {

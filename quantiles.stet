@@ -4,7 +4,8 @@
 pub module
 
 import ./compression { compressed, promote }
-import ./samples { Sample, estimate_below, merged, nearest }
+import ./order { History }
+import ./samples { Sample, estimate_below, is_ranked, merged, nearest }
 
 // Fractions are decimal, so that 0.07 of 100 values is exactly 7.
 pub type Billionths = Decimal(9)
@@ -48,7 +49,15 @@ pub type Summary<T: Owned + Copy> {
   samples: List<Sample<T>>,
   // The latest values, as they came. They join the samples once there's a whole batch.
   pending: List<T>,
+  // All the values before those. Only the claims read this, and it takes no memory.
+  sampled: ProofOnly<History<T>>,
 }
+  claim @count == @sampled.values.size + @pending.size
+  claim is_ranked(
+    @samples,
+    @sampled.values.size,
+    2 * allowed_error(@error, @sampled.values.size) + 1,
+  )
 
 // Returns an empty summary that orders values as `<` does.
 pub fn Summary.new<T: Owned + Copy + Ordered>(error: RankError) -> Summary<T> {
@@ -60,7 +69,14 @@ fn natural_order<T: Ordered>(a: T, b: T) -> Bool { a <= b }
 // Returns an empty summary with an order of your own. `at_most(a, b)` is like `a <= b`: it's true
 // if a comes before b or ties with it. That's how a NaN can be told from a tie, and refused.
 pub fn Summary.ordered_by(error: RankError, take at_most: fn(T, T) -> Bool) -> Summary<T> {
-  Summary { error, count: 0, at_most, samples: [], pending: [] }
+  Summary {
+    error,
+    count: 0,
+    at_most,
+    samples: [],
+    pending: [],
+    sampled: proof_only(History { values: [] }),
+  }
 }
 
 // Adds a value to the stream. One that's refused leaves the summary as it was.
@@ -73,10 +89,13 @@ pub fn Summary.add(edit self, take value: T) fails Incomparable {
   batch_size = whole.ceil_div(@error.units)
   if @pending.size < batch_size { return }
 
+  sampled = @sampled
+  @sampled = proof_only(History { values: @sampled.values + @pending })
   sort(edit @pending, @at_most)
   promote(edit @samples, @count / batch_size)
-  samples = merged(replace(edit @samples, []), @pending, @at_most)
-  @samples = compressed(samples, 2 * tolerance_of(@error, @count) + 1)
+  widest_gap = 2 * tolerance_of(@error, @count) + 1
+  samples = merged(replace(edit @samples, []), @pending, @at_most, sampled, proof_only(widest_gap))
+  @samples = compressed(samples, widest_gap)
   @pending.clear()
 }
 
@@ -84,6 +103,8 @@ pub fn Summary.add(edit self, take value: T) fails Incomparable {
 pub fn Summary.tolerance(self) -> Int { tolerance_of(@error, @count) }
 
 fn tolerance_of(error: RankError, count: Size) -> Int {
+  claim result == allowed_error(error, count)
+
   count.mul_div(error.units, whole, :floor) else never
 }
 
@@ -128,9 +149,11 @@ pub fn Summary.partition(self, parts: PartCount) -> List<T>? {
 // Returns samples that cover the pending values too. It works on copies, so that asking a question
 // never changes a later answer.
 fn Summary.all_samples(self) -> List<Sample<T>> {
+  claim is_ranked(result, @count, 2 * allowed_error(@error, @count) + 1)
+
   var batch = copy @pending
   sort(edit batch, @at_most)
-  merged(@samples, batch, @at_most)
+  merged(@samples, batch, @at_most, @sampled, proof_only(2 * tolerance_of(@error, @count) + 1))
 }
 
 fn sort<T: Owned + Copy>(edit values: List<T>, at_most: fn(T, T) -> Bool) {
@@ -146,4 +169,11 @@ fn rank_at(part: Int, parts: Int, count: Size) -> Int {
   require 0 <= part <= parts, parts >= 1
 
   max(count.mul_div(part, parts, :ceiling) else never, 1)
+}
+
+// The claims above are written in terms of these definitions, which are never compiled.
+
+// The error times the count, rounded down.
+pub spec fn allowed_error(error: RankError, count: Int) -> Int {
+  count * error.units / 1_000_000_000
 }

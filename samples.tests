@@ -4,25 +4,29 @@ fn samples_of(rows: [(Int, Int, Int)]) -> List<Sample<Int>> {
   rows.map(((value, min_rank, max_rank)) => Sample { value, min_rank, max_rank })
 }
 
+fn with_batch(take samples: List<Sample<Int>>, batch: [Int]) -> List<Sample<Int>> {
+  merged(samples, batch, ascending, proof_only(History { values: [] }), proof_only(0))
+}
+
 test "the first batch gets exact ranks" {
-  expect merged([], [5, 7, 7], ascending) == samples_of([(5, 1, 1), (7, 2, 2), (7, 3, 3)])
+  expect with_batch([], [5, 7, 7]) == samples_of([(5, 1, 1), (7, 2, 2), (7, 3, 3)])
 }
 
 test "a new value takes its bounds from its neighbors, and moves those after it up" {
   samples = samples_of([(10, 1, 1), (20, 3, 5), (30, 8, 8)])
-  expect merged(samples, [15, 25], ascending)
+  expect with_batch(samples, [15, 25])
     == samples_of([(10, 1, 1), (15, 2, 5), (20, 4, 6), (25, 5, 9), (30, 10, 10)])
 }
 
 test "a new minimum and a new maximum get exact ranks" {
   samples = samples_of([(10, 1, 1), (30, 8, 8)])
-  expect merged(samples, [0, 40], ascending)
+  expect with_batch(samples, [0, 40])
     == samples_of([(0, 1, 1), (10, 2, 2), (30, 9, 9), (40, 10, 10)])
 }
 
 test "a new value goes after its equals" {
   samples = samples_of([(10, 1, 1), (30, 8, 8)])
-  expect merged(samples, [10, 30], ascending)
+  expect with_batch(samples, [10, 30])
     == samples_of([(10, 1, 1), (10, 2, 8), (30, 9, 9), (30, 10, 10)])
 }
 
