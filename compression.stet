@@ -5,7 +5,8 @@
 // - A sample is only dropped if the next one is in the same band or an older one.
 // - It takes with it the whole run of younger samples just before it, or else it stays.
 
-import ./samples { Sample, is_ranked, starts_well }
+import ./order { Order }
+import ./samples { Sample, describes, is_ranked, starts_well }
 
 // Moves samples up a band as they age. Those in band b move at each batch whose number is a
 // multiple of 2^b, so each band lasts about twice as long as the one before, and is never split up.
@@ -88,4 +89,23 @@ fn droppable_from<T: Owned>(kept: [Sample<T>], next: Sample<T>, widest_gap: Int)
   }
 
   none
+}
+
+// Whether a list is true depends only on its samples' values and bounds. So it's still true after
+// `promote` or `compressed`.
+pub proof fn survivors_stay_true<T: Owned + Copy>(
+  before: [Sample<T>],
+  after: [Sample<T>],
+  stream: [T],
+  order: Order<T>,
+) {
+  require every sample in after {
+    any other in before {
+      identical(other.value, sample.value)
+        and other.min_rank == sample.min_rank
+        and other.max_rank == sample.max_rank
+    }
+  }
+
+  claim if describes(before, stream, order) { describes(after, stream, order) }
 }

@@ -8,6 +8,14 @@ pub fn use_with_ints(error: RankError, value: Int, fraction: Fraction, parts: Pa
   use(Summary<Int>.new(error), value, fraction, parts)
 }
 
+pub fn use_with_floats(error: RankError, value: F64, fraction: Fraction, parts: PartCount) {
+  use(Summary<F64>.new(error), value, fraction, parts)
+}
+
+pub fn use_with_texts(error: RankError, value: Text, fraction: Fraction, parts: PartCount) {
+  use(Summary<Text>.new(error), value, fraction, parts)
+}
+
 fn use<T: Owned + Copy>(take summary: Summary<T>, value: T, fraction: Fraction, parts: PartCount) {
   summary.add(value)
   _ = (summary.min(), summary.max(), summary.quantile(fraction), summary.quantiles([fraction]))

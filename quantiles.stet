@@ -3,9 +3,11 @@
 
 pub module
 
-import ./compression { compressed, promote }
-import ./order { History }
-import ./samples { Sample, estimate_below, is_ranked, merged, nearest }
+import ./compression { compressed, promote, survivors_stay_true }
+import ./order { History, Order }
+import ./samples {
+  Sample, describes, estimate_below, reordering_keeps_truth, is_ranked, merged, nearest,
+}
 
 // Fractions are decimal, so that 0.07 of 100 values is exactly 7.
 pub type Billionths = Decimal(9)
@@ -45,7 +47,7 @@ pub type Summary<T: Owned + Copy> {
   pub readonly error: RankError,
   // How many values have been added.
   pub readonly count: Size,
-  at_most: fn(T, T) -> Bool,
+  order: Order<T>,
   samples: List<Sample<T>>,
   // The latest values, as they came. They join the samples once there's a whole batch.
   pending: List<T>,
@@ -58,9 +60,16 @@ pub type Summary<T: Owned + Copy> {
     @sampled.values.size,
     2 * allowed_error(@error, @sampled.values.size) + 1,
   )
+  claim @order.can_compare(@sampled.values) and @order.can_compare(@pending)
+  claim if @order.is_consistent() { describes(@samples, @sampled.values, @order) }
 
 // Returns an empty summary that orders values as `<` does.
 pub fn Summary.new<T: Owned + Copy + Ordered>(error: RankError) -> Summary<T> {
+  claim result.stream().size == 0 and result.error == error and result.order.is_consistent()
+  claim every a: T {
+    every b: T { result.order.at_most(a, b) == (a <= b) }
+  }
+
   Summary.ordered_by(error, natural_order)
 }
 
@@ -69,10 +78,14 @@ fn natural_order<T: Ordered>(a: T, b: T) -> Bool { a <= b }
 // Returns an empty summary with an order of your own. `at_most(a, b)` is like `a <= b`: it's true
 // if a comes before b or ties with it. That's how a NaN can be told from a tie, and refused.
 pub fn Summary.ordered_by(error: RankError, take at_most: fn(T, T) -> Bool) -> Summary<T> {
+  claim result.stream().size == 0
+    and result.error == error
+    and identical(result.order.at_most, old at_most)
+
   Summary {
     error,
     count: 0,
-    at_most,
+    order: Order { at_most },
     samples: [],
     pending: [],
     sampled: proof_only(History { values: [] }),
@@ -81,7 +94,12 @@ pub fn Summary.ordered_by(error: RankError, take at_most: fn(T, T) -> Bool) -> S
 
 // Adds a value to the stream. One that's refused leaves the summary as it was.
 pub fn Summary.add(edit self, take value: T) fails Incomparable {
-  if not @at_most(value, value) { fail Incomparable {} }
+  claim fails == not @order.at_most(old value, old value)
+  claim if fails { identical(self, old self) }
+  claim if succeeds { identical(@stream(), (old self).stream() + [old value]) }
+  claim @error == old @error and identical(@order, old @order)
+
+  if not @order.at_most(value, value) { fail Incomparable {} }
   @pending.push(value)
   @count += 1
 
@@ -89,13 +107,23 @@ pub fn Summary.add(edit self, take value: T) fails Incomparable {
   batch_size = whole.ceil_div(@error.units)
   if @pending.size < batch_size { return }
 
+  spec arrived = @pending
   sampled = @sampled
   @sampled = proof_only(History { values: @sampled.values + @pending })
-  sort(edit @pending, @at_most)
+  @order.sort(edit @pending)
   promote(edit @samples, @count / batch_size)
+  proof survivors_stay_true(old @samples, @samples, sampled.values, @order)
+  prove if @order.is_consistent() { @order.is_sorted(@pending) }
+  prove if @order.is_consistent() { describes(@samples, sampled.values, @order) }
   widest_gap = 2 * tolerance_of(@error, @count) + 1
-  samples = merged(replace(edit @samples, []), @pending, @at_most, sampled, proof_only(widest_gap))
+  prove is_ranked(@samples, sampled.values.size, widest_gap)
+  samples = merged(replace(edit @samples, []), @pending, @order, sampled, proof_only(widest_gap))
+  prove if @order.is_consistent() { describes(samples, sampled.values + @pending, @order) }
+  proof reordering_keeps_truth(samples, sampled.values, @pending, arrived, @order)
+  prove if @order.is_consistent() { describes(samples, @sampled.values, @order) }
+  spec uncompressed = samples
   @samples = compressed(samples, widest_gap)
+  proof survivors_stay_true(uncompressed, @samples, @sampled.values, @order)
   @pending.clear()
 }
 
@@ -133,8 +161,9 @@ pub fn Summary.max(self) -> T? { @quantile(1) }
 
 // Returns roughly how many values are strictly below this one, which needn't be in the stream.
 pub fn Summary.rank(self, value: T) -> Int fails Incomparable {
-  if not @at_most(value, value) { fail Incomparable {} }
-  estimate_below(@samples, value, @at_most) + @pending.count(other => not @at_most(value, other))
+  if not @order.at_most(value, value) { fail Incomparable {} }
+  estimate_below(@samples, value, @order)
+    + @pending.count(other => not @order.at_most(value, other))
 }
 
 // Returns the `parts - 1` values that cut the stream into equally populated parts, in order, or
@@ -150,14 +179,14 @@ pub fn Summary.partition(self, parts: PartCount) -> List<T>? {
 // never changes a later answer.
 fn Summary.all_samples(self) -> List<Sample<T>> {
   claim is_ranked(result, @count, 2 * allowed_error(@error, @count) + 1)
+  claim if @order.is_consistent() { describes(result, @stream(), @order) }
 
   var batch = copy @pending
-  sort(edit batch, @at_most)
-  merged(@samples, batch, @at_most, @sampled, proof_only(2 * tolerance_of(@error, @count) + 1))
-}
-
-fn sort<T: Owned + Copy>(edit values: List<T>, at_most: fn(T, T) -> Bool) {
-  values.sort_with((a, b) => not at_most(b, a))
+  @order.sort(edit batch)
+  samples =
+    merged(@samples, batch, @order, @sampled, proof_only(2 * allowed_error(@error, @count) + 1))
+  proof reordering_keeps_truth(samples, @sampled.values, batch, @pending, @order)
+  samples
 }
 
 fn value_at<T: Owned + Copy>(samples: [Sample<T>], rank: Int) -> T {
@@ -172,6 +201,9 @@ fn rank_at(part: Int, parts: Int, count: Size) -> Int {
 }
 
 // The claims above are written in terms of these definitions, which are never compiled.
+
+// Every value that has been added, as it came.
+pub spec fn Summary.stream(self) -> [T] { @sampled.values + @pending }
 
 // The error times the count, rounded down.
 pub spec fn allowed_error(error: RankError, count: Int) -> Int {

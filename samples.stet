@@ -4,10 +4,9 @@
 // gap between two neighbors runs from the first one's `min_rank` to the second one's `max_rank`.
 // An answer that's read from the list is off by at most half of its widest gap.
 
-import ./order {
-  History, appears_in, count_at_most, count_below, is_consistent, is_in_order, counts_rise,
-  counts_at_position,
-}
+part proofs/merging
+
+import ./order { History, Order }
 
 // Ranks count from 1. The band is about the base-2 logarithm of the sample's age in batches.
 pub data Sample<T: Owned> { value: T, min_rank: Int, max_rank: Int, band: Int = 0 }
@@ -17,55 +16,54 @@ pub data Sample<T: Owned> { value: T, min_rank: Int, max_rank: Int, band: Int = 
 pub fn merged<T: Owned + Copy>(
   take samples: List<Sample<T>>,
   batch: [T],
-  at_most: fn(T, T) -> Bool,
+  order: Order<T>,
   // Only the claims read these: the values that the samples stand for, and the limit on their gaps.
   seen: ProofOnly<History<T>>,
   widest_gap: ProofOnly<Int>,
 ) -> List<Sample<T>> {
-  spec was_ranked = is_ranked(old samples, seen.values.size, widest_gap)
+  claim if is_ranked(old samples, seen.values.size, widest_gap) {
+    is_ranked(result, seen.values.size + batch.size, widest_gap)
+      and if order.is_consistent()
+          and describes(old samples, seen.values, order)
+          and order.is_sorted(batch) {
+            describes(result, seen.values + batch, order)
+          }
+  }
 
-  claim if was_ranked { is_ranked(result, seen.values.size + batch.size, widest_gap) }
-
+  spec merge = Merge { samples, batch, seen: seen.values, widest_gap }
   var out = List<Sample<T>>(), placed = 0, passed = 0
   out.reserve(samples.size + batch.size)
   for at, sample in take samples {
-    invariant 0 <= placed <= batch.size and out.size == at + placed
-    invariant passed == if at == 0 { 0 } else { (old samples)[at - 1].min_rank }
-    invariant if was_ranked { starts_well(out, widest_gap) }
-    invariant if was_ranked and out.size > 0 {
-      at > 0
-        and out[out.size - 1].min_rank == passed + placed
-        and out[out.size - 1].max_rank == (old samples)[at - 1].max_rank + placed
-    }
+    invariant passed == merge.floor(at)
+    invariant merge.has_reached(out, at, placed, order)
 
-    while placed < batch.size and not at_most(sample.value, batch[placed]) {
-      invariant 0 <= placed <= batch.size and out.size == at + placed
-      invariant if was_ranked { starts_well(out, widest_gap) }
-      invariant if was_ranked and out.size > 0 {
-        out[out.size - 1].min_rank == passed + placed
-          and out[out.size - 1].max_rank < sample.max_rank + placed
-      }
+    while placed < batch.size and not order.at_most(sample.value, batch[placed]) {
+      invariant merge.has_reached(out, at, placed, order)
 
-      out.push(Sample {
+      new = Sample {
         value: batch[placed],
         min_rank: passed + placed + 1,
         max_rank: sample.max_rank + placed,
-      })
+      }
 
+      proof placing_a_value(merge, out, at, placed, new, order)
+      out.push(new)
       placed += 1
     }
 
     passed = sample.min_rank
-    out.push(Sample { ..sample, min_rank: passed + placed, max_rank: sample.max_rank + placed })
+    moved = Sample { ..sample, min_rank: passed + placed, max_rank: sample.max_rank + placed }
+    proof passing_a_sample(merge, out, at, placed, moved, order)
+    out.push(moved)
   }
 
   // The rest come after the old maximum, so their ranks are exact.
   for index in placed..batch.size {
-    invariant out.size == (old samples).size + index
-    invariant if was_ranked { is_ranked(out, seen.values.size + index, widest_gap) }
+    invariant merge.has_reached(out, merge.samples.size, index, order)
 
-    rank = passed + index + 1
-    out.push(Sample { value: batch[index], min_rank: rank, max_rank: rank })
+    new = Sample { value: batch[index], min_rank: passed + index + 1, max_rank: passed + index + 1 }
+    proof placing_a_value(merge, out, merge.samples.size, index, new, order)
+    out.push(new)
   }
 
   out
@@ -91,8 +89,8 @@ pub fn nearest<T: Owned>(samples: [Sample<T>], rank: Int) -> Int {
 
 // Estimates how many of the sampled values are below a value, as the middle of the gap that it's
 // in.
-pub fn estimate_below<T: Owned>(samples: [Sample<T>], value: T, at_most: fn(T, T) -> Bool) -> Int {
-  next = samples.partition_point(sample => not at_most(value, sample.value))
+pub fn estimate_below<T: Owned + Copy>(samples: [Sample<T>], value: T, order: Order<T>) -> Int {
+  next = samples.partition_point(sample => not order.at_most(value, sample.value))
   if next == 0 { return 0 }
   fewest = samples[next - 1].min_rank
   if next == samples.size { return fewest }
@@ -104,6 +102,8 @@ pub fn estimate_below<T: Owned>(samples: [Sample<T>], value: T, at_most: fn(T, T
 
 // The bounds start at rank 1 and rise, and no gap is too wide.
 pub spec fn starts_well<T: Owned>(samples: [Sample<T>], widest_gap: Int) -> Bool {
+  opaque
+
   (samples.size == 0 or (samples[0].min_rank == 1 and samples[0].max_rank == 1))
     and (every sample in samples { sample.min_rank <= sample.max_rank })
     and (every j in 0..samples.size {
@@ -123,4 +123,20 @@ pub spec fn is_ranked<T: Owned>(samples: [Sample<T>], count: Int, widest_gap: In
     } else {
       samples[samples.size - 1].min_rank == count and samples[samples.size - 1].max_rank == count
     }
+}
+
+// A sample's value is in the stream, at a rank that's within its bounds.
+pub spec fn is_true_of<T: Owned + Copy>(sample: Sample<T>, stream: [T], order: Order<T>) -> Bool {
+  order.lies_within(stream, sample.value, sample.min_rank, sample.max_rank)
+}
+
+// Each sample is true, and their values are in the same order as their ranks.
+pub spec fn describes<T: Owned + Copy>(samples: [Sample<T>], stream: [T], order: Order<T>) -> Bool {
+  opaque
+
+  (every sample in samples { is_true_of(sample, stream, order) }) and every a in samples {
+    every b in samples {
+      if a.min_rank <= b.min_rank { order.at_most(a.value, b.value) }
+    }
+  }
 }

@@ -1,11 +1,12 @@
-fn ascending(a: Int, b: Int) -> Bool { a <= b }
+fn is_at_most(a: Int, b: Int) -> Bool { a <= b }
+fn ascending() -> Order<Int> { Order { at_most: is_at_most } }
 
 fn samples_of(rows: [(Int, Int, Int)]) -> List<Sample<Int>> {
   rows.map(((value, min_rank, max_rank)) => Sample { value, min_rank, max_rank })
 }
 
 fn with_batch(take samples: List<Sample<Int>>, batch: [Int]) -> List<Sample<Int>> {
-  merged(samples, batch, ascending, proof_only(History { values: [] }), proof_only(0))
+  merged(samples, batch, ascending(), proof_only(History { values: [] }), proof_only(0))
 }
 
 test "the first batch gets exact ranks" {
@@ -37,6 +38,6 @@ test "the nearest sample is the one with the least error in the worst case" {
 
 test "the estimate of what's below a value is the middle of its gap" {
   samples = samples_of([(10, 1, 1), (20, 3, 6), (30, 10, 10)])
-  expect [5, 10, 15, 20, 25, 30, 35].map(value => estimate_below(samples, value, ascending))
+  expect [5, 10, 15, 20, 25, 30, 35].map(value => estimate_below(samples, value, ascending()))
     == [0, 0, 3, 3, 6, 6, 10]
 }

@@ -6,19 +6,19 @@ import random
 const percentiles: List<(Text, Fraction)> = [("p50", 0.5), ("p90", 0.9), ("p99", 0.99), ("max", 1)]
 
 fn report_latency(edit rng: random.Rng) {
-  var latency = Summary<Duration>.new(0.001)
+  var latency_ms = Summary<Int>.new(0.001)
   for _ in 0..200_000 {
     // Most requests take 1 to 20 ms, but one in fifty waits for a slow disk too.
     disk_ms = if rng.chance(0.02) { rng.between(100, 900) } else { 0 }
-    latency.add(Duration.from_ms(rng.between(1, 20) + disk_ms))
+    latency_ms.add(rng.between(1, 20) + disk_ms)
   }
 
-  Console.print("{latency.count} requests, summarized by {latency.retained()} of them")
+  Console.print("{latency_ms.count} requests, summarized by {latency_ms.retained()} of them")
   for (label, fraction) in percentiles {
-    if latency.quantile(fraction) is some(value) { Console.print("  {label}: {value}") }
+    if latency_ms.quantile(fraction) is some(value) { Console.print("  {label}: {value}ms") }
   }
 
-  Console.print("  under 100ms: {latency.rank(100ms)}, give or take {latency.tolerance()}")
+  Console.print("  under 100ms: {latency_ms.rank(100)}, give or take {latency_ms.tolerance()}")
 }
 
 // The table's keys are in alphabetical order, whatever their case.
