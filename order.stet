@@ -97,3 +97,13 @@ pub proof fn Order.counts_at_position(self, sorted: [T], value: T, at: Int) {
   claim if at == sorted.size or @at_most(value, sorted[at]) { @count_below(sorted, value) <= at }
   claim if at == 0 or @at_most(sorted[at - 1], value) { @count_at_most(sorted, value) >= at }
 }
+
+pub proof fn Order.ends_are_extreme(self, values: [T], value: T) {
+  claim if @count_below(values, value) < 1 {
+    every other in values { @at_most(value, other) }
+  }
+
+  claim if @count_at_most(values, value) >= values.size {
+    every other in values { @at_most(other, value) }
+  }
+}

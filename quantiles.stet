@@ -4,9 +4,10 @@
 pub module
 
 import ./compression { compressed, promote, survivors_stay_true }
-import ./order { History, Order }
+import ./order { History, Order, appears_in }
 import ./samples {
   Sample, describes, estimate_below, reordering_keeps_truth, is_ranked, merged, nearest,
+  nearest_is_close, is_nearest,
 }
 
 // Fractions are decimal, so that 0.07 of 100 values is exactly 7.
@@ -128,7 +129,11 @@ pub fn Summary.add(edit self, take value: T) fails Incomparable {
 }
 
 // Returns how many ranks an answer may be off by, which is the error times the count, rounded down.
-pub fn Summary.tolerance(self) -> Int { tolerance_of(@error, @count) }
+pub fn Summary.tolerance(self) -> Int {
+  claim result == allowed_error(@error, @stream().size)
+
+  tolerance_of(@error, @count)
+}
 
 fn tolerance_of(error: RankError, count: Size) -> Int {
   claim result == allowed_error(error, count)
@@ -142,22 +147,45 @@ pub fn Summary.retained(self) -> Int { @samples.size + @pending.size }
 // Returns the value that a fraction of the stream is at or below, or none if the stream is empty.
 // Each call takes a pass over the summary, so use `quantiles` to ask for many.
 pub fn Summary.quantile(self, fraction: Fraction) -> T? {
+  claim (result is none) == (@stream().size == 0)
+  claim if result is some(value) { @is_quantile(value, fraction.units, 1_000_000_000) }
+
   if @count == 0 { return none }
-  value_at(@all_samples(), rank_at(fraction.units, whole, @count))
+  @value_at(@all_samples(), fraction.units, whole)
 }
 
 // Returns the quantile for each fraction, or none if the stream is empty.
 pub fn Summary.quantiles(self, fractions: [Fraction]) -> List<T>? {
+  claim (result is none) == (@stream().size == 0)
+  claim if result is some(values) {
+    values.size == fractions.size
+      and every i, value in values { @is_quantile(value, fractions[i].units, 1_000_000_000) }
+  }
+
   if @count == 0 { return none }
   samples = @all_samples()
-  fractions.map(fraction => value_at(samples, rank_at(fraction.units, whole, @count)))
+  fractions.map(fraction => @value_at(samples, fraction.units, whole))
 }
 
 // Returns the exact minimum, or none if the stream is empty.
-pub fn Summary.min(self) -> T? { @quantile(0) }
+pub fn Summary.min(self) -> T? {
+  claim (result is none) == (@stream().size == 0)
+  claim if result is some(value) and @order.is_consistent() {
+    appears_in(@stream(), value) and every other in @stream() { @order.at_most(value, other) }
+  }
+
+  @quantile(0)
+}
 
 // Returns the exact maximum, or none if the stream is empty.
-pub fn Summary.max(self) -> T? { @quantile(1) }
+pub fn Summary.max(self) -> T? {
+  claim (result is none) == (@stream().size == 0)
+  claim if result is some(value) and @order.is_consistent() {
+    appears_in(@stream(), value) and every other in @stream() { @order.at_most(other, value) }
+  }
+
+  @quantile(1)
+}
 
 // Returns roughly how many values are strictly below this one, which needn't be in the stream.
 pub fn Summary.rank(self, value: T) -> Int fails Incomparable {
@@ -170,16 +198,20 @@ pub fn Summary.rank(self, value: T) -> Int fails Incomparable {
 // none if the stream is empty. A part ends with its cut. A value that fills more than one part may
 // be several cuts, and the parts between those are empty.
 pub fn Summary.partition(self, parts: PartCount) -> List<T>? {
+  claim (result is none) == (@stream().size == 0)
+  claim if result is some(cuts) {
+    cuts.size == parts - 1 and every i, cut in cuts { @is_quantile(cut, i + 1, parts) }
+  }
+
   if @count == 0 { return none }
   samples = @all_samples()
-  List.filled_by(parts - 1, index => value_at(samples, rank_at(index + 1, parts, @count)))
+  List.filled_by(parts - 1, index => @value_at(samples, index + 1, parts))
 }
 
 // Returns samples that cover the pending values too. It works on copies, so that asking a question
 // never changes a later answer.
 fn Summary.all_samples(self) -> List<Sample<T>> {
-  claim is_ranked(result, @count, 2 * allowed_error(@error, @count) + 1)
-  claim if @order.is_consistent() { describes(result, @stream(), @order) }
+  claim @is_covered_by(result)
 
   var batch = copy @pending
   @order.sort(edit batch)
@@ -189,13 +221,28 @@ fn Summary.all_samples(self) -> List<Sample<T>> {
   samples
 }
 
-fn value_at<T: Owned + Copy>(samples: [Sample<T>], rank: Int) -> T {
-  samples[nearest(samples, rank)].value
+// Returns the value that's `part / parts` of the way through the stream.
+fn Summary.value_at(self, samples: [Sample<T>], part: Int, parts: Int) -> T {
+  proved require @count > 0 and @is_covered_by(samples)
+  require 0 <= part <= parts, parts >= 1
+
+  claim @is_quantile(result, part, parts)
+
+  rank = rank_at(part, parts, @count)
+  at = nearest(samples, rank)
+  proof nearest_is_close(samples, @count, allowed_error(@error, @count), rank, at)
+  proof if @order.is_consistent() { @order.ends_are_extreme(@stream(), samples[at].value) }
+  samples[at].value
 }
 
 // Returns the lowest rank that has `part / parts` of the values at or below it.
 fn rank_at(part: Int, parts: Int, count: Size) -> Int {
   require 0 <= part <= parts, parts >= 1
+
+  claim result == exact_rank(part, parts, count)
+  claim if count > 0 { 1 <= result <= count }
+  claim if part == 0 { result == 1 }
+  claim if part == parts and count > 0 { result == count }
 
   max(count.mul_div(part, parts, :ceiling) else never, 1)
 }
@@ -208,4 +255,27 @@ pub spec fn Summary.stream(self) -> [T] { @sampled.values + @pending }
 // The error times the count, rounded down.
 pub spec fn allowed_error(error: RankError, count: Int) -> Int {
   count * error.units / 1_000_000_000
+}
+
+// Where sorting would find the value that's `part / parts` of the way through, counting from 1.
+pub spec fn exact_rank(part: Int, parts: Int, count: Int) -> Int {
+  if parts < 1 { 1 } else { max((count * part).ceil_div(parts), 1) }
+}
+
+// The value is in the stream, and sorting could put it within the error of the exact rank. At
+// either end, there's no error.
+pub spec fn Summary.is_quantile(self, value: T, part: Int, parts: Int) -> Bool {
+  stream = @stream()
+  rank = exact_rank(part, parts, stream.size)
+  allowed = allowed_error(@error, stream.size)
+  if @order.is_consistent() {
+    @order.lies_within(stream, value, rank - allowed, rank + allowed)
+      and (part != 0 or every other in stream { @order.at_most(value, other) })
+      and (part != parts or every other in stream { @order.at_most(other, value) })
+  }
+}
+
+spec fn Summary.is_covered_by(self, samples: [Sample<T>]) -> Bool {
+  is_ranked(samples, @count, 2 * allowed_error(@error, @count) + 1)
+    and if @order.is_consistent() { describes(samples, @stream(), @order) }
 }

@@ -4,7 +4,7 @@
 // gap between two neighbors runs from the first one's `min_rank` to the second one's `max_rank`.
 // An answer that's read from the list is off by at most half of its widest gap.
 
-part proofs/merging
+part proofs/merging, proofs/reading
 
 import ./order { History, Order }
 
@@ -73,9 +73,16 @@ pub fn merged<T: Owned + Copy>(
 pub fn nearest<T: Owned>(samples: [Sample<T>], rank: Int) -> Int {
   require samples.size > 0
 
+  claim is_nearest(samples, rank, result)
+
   // This finds the first gap whose middle isn't below the rank, and takes the sample before it.
   var low = 0, high = samples.size - 1
   while low < high {
+    invariant 0 <= low <= high < samples.size
+    invariant low == 0 or samples[low - 1].min_rank + samples[low].max_rank < 2 * rank
+    invariant high == samples.size - 1
+      or samples[high].min_rank + samples[high + 1].max_rank >= 2 * rank
+
     middle = (low + high) / 2
     if samples[middle].min_rank + samples[middle + 1].max_rank < 2 * rank {
       low = middle + 1
@@ -139,4 +146,11 @@ pub spec fn describes<T: Owned + Copy>(samples: [Sample<T>], stream: [T], order:
       if a.min_rank <= b.min_rank { order.at_most(a.value, b.value) }
     }
   }
+}
+
+// The rank is past the middle of the gap before this sample, and not past that of the gap after it.
+pub spec fn is_nearest<T: Owned>(samples: [Sample<T>], rank: Int, at: Int) -> Bool {
+  0 <= at < samples.size
+    and (at == 0 or samples[at - 1].min_rank + samples[at].max_rank < 2 * rank)
+    and (at == samples.size - 1 or samples[at].min_rank + samples[at + 1].max_rank >= 2 * rank)
 }
