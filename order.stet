@@ -107,3 +107,8 @@ pub proof fn Order.ends_are_extreme(self, values: [T], value: T) {
     every other in values { @at_most(other, value) }
   }
 }
+
+pub proof fn Order.below_includes_lower(self, values: [T], low: T, high: T) {
+  require @is_consistent(), not @at_most(high, low)
+  claim @count_at_most(values, low) <= @count_below(values, high)
+}

@@ -189,8 +189,15 @@ pub fn Summary.max(self) -> T? {
 
 // Returns roughly how many values are strictly below this one, which needn't be in the stream.
 pub fn Summary.rank(self, value: T) -> Int fails Incomparable {
+  claim fails == not @order.at_most(value, value)
+  claim if succeeds and @order.is_consistent() {
+    (result - @order.count_below(@stream(), value)).abs() <= allowed_error(@error, @stream().size)
+  }
+
   if not @order.at_most(value, value) { fail Incomparable {} }
-  estimate_below(@samples, value, @order)
+  spec allowed = allowed_error(@error, @sampled.values.size)
+  proof @order.counts_add_up(@sampled.values, @pending, value)
+  estimate_below(@samples, value, @order, @sampled, proof_only(allowed))
     + @pending.count(other => not @order.at_most(value, other))
 }
 

@@ -96,8 +96,27 @@ pub fn nearest<T: Owned>(samples: [Sample<T>], rank: Int) -> Int {
 
 // Estimates how many of the sampled values are below a value, as the middle of the gap that it's
 // in.
-pub fn estimate_below<T: Owned + Copy>(samples: [Sample<T>], value: T, order: Order<T>) -> Int {
+pub fn estimate_below<T: Owned + Copy>(
+  samples: [Sample<T>],
+  value: T,
+  order: Order<T>,
+  // Only the claim reads these: the values that the samples stand for, and the error in ranks.
+  seen: ProofOnly<History<T>>,
+  allowed: ProofOnly<Int>,
+) -> Int {
+  spec is_true = order.is_consistent()
+    and is_ranked(samples, seen.values.size, 2 * allowed + 1)
+    and describes(samples, seen.values, order)
+
+  claim if is_true {
+    (result - order.count_below(seen.values, value)).abs() <= allowed
+  }
+
   next = samples.partition_point(sample => not order.at_most(value, sample.value))
+  proof if is_true {
+    count_below_is_in_gap(samples, seen.values, value, next, order)
+  }
+
   if next == 0 { return 0 }
   fewest = samples[next - 1].min_rank
   if next == samples.size { return fewest }

@@ -36,8 +36,11 @@ test "the nearest sample is the one with the least error in the worst case" {
   expect [1, 2, 3, 4, 5, 6, 7, 8].map(rank => nearest(samples, rank)) == [0, 0, 0, 1, 1, 2, 2, 2]
 }
 
+fn below(samples: [Sample<Int>], value: Int) -> Int {
+  estimate_below(samples, value, ascending(), proof_only(History { values: [] }), proof_only(0))
+}
+
 test "the estimate of what's below a value is the middle of its gap" {
   samples = samples_of([(10, 1, 1), (20, 3, 6), (30, 10, 10)])
-  expect [5, 10, 15, 20, 25, 30, 35].map(value => estimate_below(samples, value, ascending()))
-    == [0, 0, 3, 3, 6, 6, 10]
+  expect [5, 10, 15, 20, 25, 30, 35].map(value => below(samples, value)) == [0, 0, 3, 3, 6, 6, 10]
 }
