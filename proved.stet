@@ -1,23 +1,34 @@
 // This file is only here for its proofs. It has no "pub module" line, so the package's users can't
 // import it.
+//
+// Generic code is proved for the types and orders that it's given, so these functions give it some.
 import ./quantiles { Fraction, PartCount, RankError, Summary }
 
-// Generic code is proved for the types and orders that it's given, so these give it some.
+pub data Questions { low: Fraction, high: Fraction, parts: PartCount }
 
-pub fn use_with_ints(error: RankError, value: Int, fraction: Fraction, parts: PartCount) {
-  use(Summary<Int>.new(error), value, fraction, parts)
+pub fn use_with_ints(error: RankError, value: Int, questions: Questions) {
+  use(Summary<Int>.new(error), value, questions)
 }
 
-pub fn use_with_floats(error: RankError, value: F64, fraction: Fraction, parts: PartCount) {
-  use(Summary<F64>.new(error), value, fraction, parts)
+pub fn use_with_floats(error: RankError, value: F64, questions: Questions) {
+  use(Summary<F64>.new(error), value, questions)
 }
 
-pub fn use_with_texts(error: RankError, value: Text, fraction: Fraction, parts: PartCount) {
-  use(Summary<Text>.new(error), value, fraction, parts)
+pub fn use_with_texts(error: RankError, value: Text, questions: Questions) {
+  use(Summary<Text>.new(error), value, questions)
 }
 
-fn use<T: Owned + Copy>(take summary: Summary<T>, value: T, fraction: Fraction, parts: PartCount) {
+// A list of pairs can be any order on the values that a stream has, with ties, or no order at all.
+pub fn use_with_any_order(error: RankError, pairs: [(Int, Int)], value: Int, questions: Questions) {
+  use(Summary<Int>.ordered_by(error, is_listed(pairs, _, _)), value, questions)
+}
+
+fn is_listed(pairs: [(Int, Int)], a: Int, b: Int) -> Bool { pairs.has((a, b)) }
+
+fn use<T: Owned + Copy>(take summary: Summary<T>, value: T, questions: Questions) {
+  Questions { low, high, parts } = questions
   summary.add(value)
-  _ = (summary.min(), summary.max(), summary.quantile(fraction), summary.quantiles([fraction]))
+  _ = (summary.min(), summary.max(), summary.quantile(low), summary.quantiles([low, high]))
   _ = (summary.rank(value), summary.partition(parts), summary.tolerance(), summary.retained())
+  proof summary.higher_quantile_is_never_lower(low, high)
 }

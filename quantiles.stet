@@ -3,11 +3,13 @@
 
 pub module
 
+part proofs/rising
+
 import ./compression { compressed, promote, survivors_stay_true }
 import ./order { History, Order, appears_in }
 import ./samples {
   Sample, describes, estimate_below, reordering_keeps_truth, is_ranked, merged, nearest,
-  nearest_is_close, is_nearest,
+  nearest_is_close, nearest_rises, is_nearest,
 }
 
 // Fractions are decimal, so that 0.07 of 100 values is exactly 7.
@@ -149,6 +151,7 @@ pub fn Summary.retained(self) -> Int { @samples.size + @pending.size }
 pub fn Summary.quantile(self, fraction: Fraction) -> T? {
   claim (result is none) == (@stream().size == 0)
   claim if result is some(value) { @is_quantile(value, fraction.units, 1_000_000_000) }
+  claim if result is some(value) { @is_answer(value, fraction.units, 1_000_000_000) }
 
   if @count == 0 { return none }
   @value_at(@all_samples(), fraction.units, whole)
@@ -160,6 +163,10 @@ pub fn Summary.quantiles(self, fractions: [Fraction]) -> List<T>? {
   claim if result is some(values) {
     values.size == fractions.size
       and every i, value in values { @is_quantile(value, fractions[i].units, 1_000_000_000) }
+  }
+
+  claim if result is some(values) {
+    every i, value in values { @is_answer(value, fractions[i].units, 1_000_000_000) }
   }
 
   if @count == 0 { return none }
@@ -210,6 +217,10 @@ pub fn Summary.partition(self, parts: PartCount) -> List<T>? {
     cuts.size == parts - 1 and every i, cut in cuts { @is_quantile(cut, i + 1, parts) }
   }
 
+  claim if result is some(cuts) {
+    every i, cut in cuts { @is_answer(cut, i + 1, parts) }
+  }
+
   if @count == 0 { return none }
   samples = @all_samples()
   List.filled_by(parts - 1, index => @value_at(samples, index + 1, parts))
@@ -234,6 +245,7 @@ fn Summary.value_at(self, samples: [Sample<T>], part: Int, parts: Int) -> T {
   require 0 <= part <= parts, parts >= 1
 
   claim @is_quantile(result, part, parts)
+  claim is_read_from(samples, exact_rank(part, parts, @count), result)
 
   rank = rank_at(part, parts, @count)
   at = nearest(samples, rank)
@@ -285,4 +297,27 @@ pub spec fn Summary.is_quantile(self, value: T, part: Int, parts: Int) -> Bool {
 spec fn Summary.is_covered_by(self, samples: [Sample<T>]) -> Bool {
   is_ranked(samples, @count, 2 * allowed_error(@error, @count) + 1)
     and if @order.is_consistent() { describes(samples, @stream(), @order) }
+}
+
+// The value is the one that this summary gives for that point in the stream.
+pub spec fn Summary.is_answer(self, value: T, part: Int, parts: Int) -> Bool {
+  is_read_from(@all_samples(), exact_rank(part, parts, @count), value)
+}
+
+spec fn is_read_from<T: Owned + Copy>(samples: [Sample<T>], rank: Int, value: T) -> Bool {
+  any at in 0..samples.size {
+    is_nearest(samples, rank, at) and identical(samples[at].value, value)
+  }
+}
+
+pub proof fn Summary.higher_quantile_is_never_lower(self, low: Fraction, high: Fraction) {
+  spec applies = @order.is_consistent() and low <= high
+
+  claim if applies and @quantile(low) is some(a) and @quantile(high) is some(b) {
+    @order.at_most(a, b)
+  }
+
+  if applies and @quantile(low) is some(a) and @quantile(high) is some(b) {
+    @answers_rise(a, b, low.units, high.units, 1_000_000_000)
+  }
 }

@@ -41,3 +41,24 @@ proof fn count_below_is_in_gap<T: Owned + Copy>(
 
   if next < samples.size { order.counts_rise(seen, value, samples[next].value) }
 }
+
+pub proof fn nearest_rises<T: Owned + Copy>(
+  samples: [Sample<T>],
+  stream: [T],
+  widest_gap: Int,
+  order: Order<T>,
+  low_rank: Int,
+  high_rank: Int,
+) {
+  require is_ranked(samples, stream.size, widest_gap),
+    describes(samples, stream, order),
+    low_rank <= high_rank
+
+  claim every low in 0..samples.size {
+    every high in 0..samples.size {
+      if is_nearest(samples, low_rank, low) and is_nearest(samples, high_rank, high) {
+        order.at_most(samples[low].value, samples[high].value)
+      }
+    }
+  }
+}
