@@ -3,6 +3,9 @@
 
 pub module
 
+// A summary may live in a server's shared state, where a panic would end the server.
+must only panic explicitly
+
 part proofs/rising
 
 import ./compression { compressed, promote, survivors_stay_true }
@@ -255,7 +258,7 @@ fn Summary.value_at(self, samples: [Sample<T>], part: Int, parts: Int) -> T {
 }
 
 // Returns the lowest rank that has `part / parts` of the values at or below it.
-fn rank_at(part: Int, parts: Int, count: Size) -> Int {
+fn rank_at(part: Int, parts: Int, count: Size) -> Size {
   require 0 <= part <= parts, parts >= 1
 
   claim result == exact_rank(part, parts, count)

@@ -9,7 +9,7 @@ part proofs/merging, proofs/reading
 import ./order { History, Order }
 
 // Ranks count from 1. The band is about the base-2 logarithm of the sample's age in batches.
-pub data Sample<T: Owned> { value: T, min_rank: Int, max_rank: Int, band: Int = 0 }
+pub data Sample<T: Owned> { value: T, min_rank: Size, max_rank: Size, band: Int = 0 }
 
 // Adds a sorted batch of new values to the samples. No gap gets wider, since a new value takes its
 // bounds from the samples on either side of it.
@@ -21,24 +21,26 @@ pub fn merged<T: Owned + Copy>(
   seen: ProofOnly<History<T>>,
   widest_gap: ProofOnly<Int>,
 ) -> List<Sample<T>> {
-  claim if is_ranked(old samples, seen.values.size, widest_gap) {
-    is_ranked(result, seen.values.size + batch.size, widest_gap)
-      and if order.is_consistent()
-          and describes(old samples, seen.values, order)
-          and order.is_sorted(batch) {
-            describes(result, seen.values + batch, order)
-          }
+  proved require is_ranked(samples, seen.values.size, widest_gap)
+  proved require seen.values.size + batch.size <= Size.largest()
+
+  claim is_ranked(result, seen.values.size + batch.size, widest_gap)
+  claim if order.is_consistent()
+      and describes(old samples, seen.values, order)
+      and order.is_sorted(batch) {
+    describes(result, seen.values + batch, order)
   }
 
   spec merge = Merge { samples, batch, seen: seen.values, widest_gap }
+  proof ranks_are_within(samples, seen.values.size, widest_gap)
   var out = List<Sample<T>>(), placed = 0, passed = 0
   out.reserve(samples.size + batch.size)
   for at, sample in take samples {
-    invariant passed == merge.floor(at)
+    invariant passed == merge.floor(at) and 0 <= placed <= batch.size
     invariant merge.has_reached(out, at, placed, order)
 
     while placed < batch.size and not order.at_most(sample.value, batch[placed]) {
-      invariant merge.has_reached(out, at, placed, order)
+      invariant 0 <= placed <= batch.size and merge.has_reached(out, at, placed, order)
 
       new = Sample {
         value: batch[placed],
@@ -70,7 +72,7 @@ pub fn merged<T: Owned + Copy>(
 }
 
 // Returns the position of the sample whose bounds stray least from a rank.
-pub fn nearest<T: Owned>(samples: [Sample<T>], rank: Int) -> Int {
+pub fn nearest<T: Owned>(samples: [Sample<T>], rank: Size) -> Int {
   require samples.size > 0
 
   claim is_nearest(samples, rank, result)

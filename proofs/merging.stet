@@ -115,6 +115,11 @@ proof fn passing_a_sample<T: Owned + Copy>(
   }
 }
 
+proof fn ranks_are_within<T: Owned>(samples: [Sample<T>], count: Int, widest_gap: Int) {
+  require is_ranked(samples, count, widest_gap)
+  claim every sample in samples { sample.min_rank <= sample.max_rank <= count }
+}
+
 proof fn pushing_keeps_ranks<T: Owned + Copy>(out: [Sample<T>], next: Sample<T>, widest_gap: Int) {
   require starts_well(out, widest_gap), next.min_rank <= next.max_rank
   require if out.last() is some(last) {
