@@ -47,13 +47,7 @@ pub fn compressed<T: Owned>(take samples: List<Sample<T>>, widest_gap: Int) -> L
       kept.size > 0 and identical(kept[kept.size - 1], all[at - 1])
     }
 
-    invariant if is_ranked(all, count, widest_gap) { starts_well(kept, widest_gap) }
-
     while droppable_from(kept, next, widest_gap) is some(start) {
-      invariant every sample in kept {
-        any other in all { identical(other, sample) }
-      }
-
       invariant (at == 0) == (kept.size == 0)
       invariant if is_ranked(all, count, widest_gap) { starts_well(kept, widest_gap) }
       invariant if is_ranked(all, count, widest_gap) and at > 0 {

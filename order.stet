@@ -6,10 +6,7 @@ pub fn Order.sort(self, edit values: List<T>) {
   claim is_permutation(values, old values) and values.size == (old values).size
   claim if @is_consistent() and @can_compare(old values) { @is_sorted(values) }
 
-  spec is_sortable = @is_consistent() and @can_compare(values)
-  prove if is_sortable { is_strict_weak_order(values, (a, b) => not @at_most(b, a)) }
   values.sort_with((a, b) => not @at_most(b, a))
-  prove if is_sortable { @can_compare(values) }
 }
 
 // Nothing below here is compiled.

@@ -30,5 +30,7 @@ fn use<T: Owned + Copy>(take summary: Summary<T>, value: T, questions: Questions
   summary.add(value)
   _ = (summary.min(), summary.max(), summary.quantile(low), summary.quantiles([low, high]))
   _ = (summary.rank(value), summary.partition(parts), summary.tolerance(), summary.retained())
+
+  // Without this, the law would only be proved for Int.
   proof summary.higher_quantile_is_never_lower(low, high)
 }

@@ -119,12 +119,9 @@ pub fn Summary.add(edit self, take value: T) fails Incomparable {
   @order.sort(edit @pending)
   promote(edit @samples, @count / batch_size)
   proof survivors_stay_true(old @samples, @samples, sampled.values, @order)
-  prove if @order.is_consistent() { @order.is_sorted(@pending) }
-  prove if @order.is_consistent() { describes(@samples, sampled.values, @order) }
   widest_gap = 2 * tolerance_of(@error, @count) + 1
   prove is_ranked(@samples, sampled.values.size, widest_gap)
   samples = merged(replace(edit @samples, []), @pending, @order, sampled, proof_only(widest_gap))
-  prove if @order.is_consistent() { describes(samples, sampled.values + @pending, @order) }
   proof reordering_keeps_truth(samples, sampled.values, @pending, arrived, @order)
   prove if @order.is_consistent() { describes(samples, @sampled.values, @order) }
   spec uncompressed = samples
@@ -206,6 +203,8 @@ pub fn Summary.rank(self, value: T) -> Int fails Incomparable {
 
   if not @order.at_most(value, value) { fail Incomparable {} }
   spec allowed = allowed_error(@error, @sampled.values.size)
+
+  // The pending values are counted exactly, so all of the error is the samples'.
   proof @order.counts_add_up(@sampled.values, @pending, value)
   estimate_below(@samples, value, @order, @sampled, proof_only(allowed))
     + @pending.count(other => not @order.at_most(value, other))
@@ -252,6 +251,8 @@ fn Summary.value_at(self, samples: [Sample<T>], part: Int, parts: Int) -> T {
 
   rank = rank_at(part, parts, @count)
   at = nearest(samples, rank)
+
+  // No gap is wider than twice the error, so the nearest sample's bounds are within it.
   proof nearest_is_close(samples, @count, allowed_error(@error, @count), rank, at)
   proof if @order.is_consistent() { @order.ends_are_extreme(@stream(), samples[at].value) }
   samples[at].value
@@ -320,6 +321,7 @@ pub proof fn Summary.higher_quantile_is_never_lower(self, low: Fraction, high: F
     @order.at_most(a, b)
   }
 
+  // Both calls read the same samples.
   if applies and @quantile(low) is some(a) and @quantile(high) is some(b) {
     @answers_rise(a, b, low.units, high.units, 1_000_000_000)
   }

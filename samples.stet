@@ -32,14 +32,16 @@ pub fn merged<T: Owned + Copy>(
   }
 
   spec merge = Merge { samples, batch, seen: seen.values, widest_gap }
-  proof ranks_are_within(samples, seen.values.size, widest_gap)
   var out = List<Sample<T>>(), placed = 0, passed = 0
   out.reserve(samples.size + batch.size)
   for at, sample in take samples {
     invariant passed == merge.floor(at) and 0 <= placed <= batch.size
+
+    // The output so far is right. Each lemma below carries that past one push.
     invariant merge.has_reached(out, at, placed, order)
 
     while placed < batch.size and not order.at_most(sample.value, batch[placed]) {
+      // It stays right as values go into the gap before this sample.
       invariant 0 <= placed <= batch.size and merge.has_reached(out, at, placed, order)
 
       new = Sample {
@@ -61,6 +63,7 @@ pub fn merged<T: Owned + Copy>(
 
   // The rest come after the old maximum, so their ranks are exact.
   for index in placed..batch.size {
+    // It stays right past the last sample too.
     invariant merge.has_reached(out, merge.samples.size, index, order)
 
     new = Sample { value: batch[index], min_rank: passed + index + 1, max_rank: passed + index + 1 }
@@ -80,11 +83,6 @@ pub fn nearest<T: Owned>(samples: [Sample<T>], rank: Size) -> Int {
   // This finds the first gap whose middle isn't below the rank, and takes the sample before it.
   var low = 0, high = samples.size - 1
   while low < high {
-    invariant 0 <= low <= high < samples.size
-    invariant low == 0 or samples[low - 1].min_rank + samples[low].max_rank < 2 * rank
-    invariant high == samples.size - 1
-      or samples[high].min_rank + samples[high + 1].max_rank >= 2 * rank
-
     middle = (low + high) / 2
     if samples[middle].min_rank + samples[middle + 1].max_rank < 2 * rank {
       low = middle + 1

@@ -73,11 +73,13 @@ proof fn placing_a_value<T: Owned + Copy>(
   require if merge.starts_ranked() { new.max_rank == merge.ceiling(at) + placed }
   claim merge.has_reached(out + [new], at, placed + 1, order)
 
+  // The gap that the value goes into is no wider than before.
   if merge.starts_ranked() { pushing_keeps_ranks(out, new, merge.widest_gap) }
   if merge.starts_true(order) {
-    prove merge.belongs_at(new.value, at, placed + 1, order)
     order.counts_at_position(merge.batch, new.value, placed)
     order.counts_at_position(merge.batch, new.value, placed + 1)
+
+    // Its rank is its place in the batch plus its place among the older values.
     order.counts_add_up(merge.seen, merge.batch, new.value)
     if at > 0 {
       order.counts_rise(merge.seen, merge.samples[at - 1].value, new.value)
@@ -113,11 +115,6 @@ proof fn passing_a_sample<T: Owned + Copy>(
     order.counts_add_up(merge.seen, merge.batch, moved.value)
     pushing_keeps_truth(out, moved, merge.seen + merge.batch, merge.widest_gap, order)
   }
-}
-
-proof fn ranks_are_within<T: Owned>(samples: [Sample<T>], count: Int, widest_gap: Int) {
-  require is_ranked(samples, count, widest_gap)
-  claim every sample in samples { sample.min_rank <= sample.max_rank <= count }
 }
 
 proof fn pushing_keeps_ranks<T: Owned + Copy>(out: [Sample<T>], next: Sample<T>, widest_gap: Int) {
@@ -158,6 +155,7 @@ pub proof fn reordering_keeps_truth<T: Owned + Copy>(
   require is_permutation(sorted, arrived)
   claim if describes(samples, seen + sorted, order) { describes(samples, seen + arrived, order) }
 
+  // A sample's truth is a matter of counts, which don't depend on the order of arrival.
   prove every sample in samples {
     is_true_of(sample, seen + sorted, order) == is_true_of(sample, seen + arrived, order)
   } by {

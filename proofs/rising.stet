@@ -16,6 +16,7 @@ pub proof fn Summary.answers_rise(
 
   claim @order.at_most(low, high)
 
+  // A later point has a rank that's no lower, and so a nearest sample that's no earlier.
   nearest_rises(
     @all_samples(),
     @stream(),
