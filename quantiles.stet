@@ -111,13 +111,19 @@ pub fn Summary.add(edit self, take value: T) fails Incomparable {
 
   // A batch is just enough values to allow one more rank of error.
   batch_size = whole.ceil_div(@error.units)
-  if @pending.size < batch_size { return }
+  if @pending.size >= batch_size { @absorb_pending(@count / batch_size) }
+}
+
+// Merges the pending values into the samples, and drops the samples that are no longer needed.
+fn Summary.absorb_pending(edit self, batch_number: Int) {
+  claim identical(@stream(), (old self).stream())
+  claim @error == old @error and identical(@order, old @order)
 
   spec arrived = @pending
   sampled = @sampled
   @sampled = proof_only(History { values: @sampled.values + @pending })
   @order.sort(edit @pending)
-  promote(edit @samples, @count / batch_size)
+  promote(edit @samples, batch_number)
   proof survivors_stay_true(old @samples, @samples, sampled.values, @order)
   widest_gap = 2 * tolerance_of(@error, @count) + 1
   prove is_ranked(@samples, sampled.values.size, widest_gap)

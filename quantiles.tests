@@ -124,3 +124,10 @@ test "memory stays logarithmic against an adversary who can see the samples" {
     }
   }
 }
+
+test "the samples age by one step with each batch" {
+  batches = each(1, 2, 4, 8, 512)
+  summary = summary_of(0.1, List.filled_by(10 * batches, i => i))
+  expect 1 << summary.samples[0].band == batches
+  expect summary.samples.last()?.band == 0
+}
