@@ -102,3 +102,44 @@ test "values that tie without being equal share a range of ranks" {
     expect (summary.rank(cut) - decades.count(decade => decade < cut / 10)).abs() <= 40
   }
 }
+
+test "with distinct values, no part is far from an equal share" {
+  stream = stream_of(each(Arrival.ascending, :inward, :bit_reversed), 10_000)
+  var summary = Summary<Int>.new(0.005)
+  for value in stream { summary.add(value) }
+
+  cuts = summary.partition(8) else panic("the stream isn't empty")
+  var sizes = [0; 8]
+  for value in stream { sizes[cuts.partition_point(cut => cut < value)] += 1 }
+  expect sizes.all(size => (size - 1250).abs() <= 2 * 50)
+}
+
+data Version { major: u8, label: Text }
+
+Version is Ordered
+
+test "every answer is within the error for records" (stream: List<Version>) {
+  var summary = Summary<Version>.new(0.25)
+  for value in stream { summary.add(value) }
+  expect_accurate(summary, stream, [Version { major: 1, label: "" }])
+}
+
+test "every answer is within the error for durations" {
+  stream = stream_of(:shuffled, 1_000).map(value => Duration.from_ms(value % 5_000))
+  var summary = Summary<Duration>.new(0.05)
+  for value in stream { summary.add(value) }
+  expect_accurate(summary, stream, [0s, 1h])
+}
+
+// As in rock, paper, scissors, this goes round in a circle.
+fn loses_or_draws(a: u8, b: u8) -> Bool { (Int(b) - Int(a)).floor_mod(3) <= 1 }
+
+test "an inconsistent order still gives only values from the stream" (stream: List<u8>) {
+  var summary = Summary<u8>.ordered_by(0.3, loses_or_draws)
+  for value in stream {
+    summary.add(value)
+    expect 0 <= summary.rank(value) <= summary.count
+    cuts = summary.partition(5) else panic("the stream isn't empty")
+    expect cuts.all(cut => stream.has(cut))
+  }
+}
