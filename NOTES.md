@@ -12,3 +12,8 @@
 4. Asking for a higher quantile never gives me a lower value.
 5. For a fixed error, memory grows only with the logarithm of the count, whatever order my values came in.
 6. A value that can't be compared, such as NaN, never spoils my other answers.
+
+## Other rules
+- Asking a question never changes a later answer, and the same stream always gives the same answers.
+- Among values that tie without being equal, such as 0.0 and -0.0, a query may return any one.
+- If there are more parts than values, `partition` still returns `parts - 1` cuts, and some repeat.

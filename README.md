@@ -1,3 +1,75 @@
 # quantiles
+A Greenwald-Khanna summary. It keeps a small sample of a stream that's too long to store, and from that says which value lies at a quantile, how many values are below another, and where to cut the data into equal parts. You choose the error, and it holds for every answer, whatever order the values arrive in.
 
-A Greenwald-Khanna summary, which answers quantile, rank and partition queries about a stream that's too long to keep.
+Add this folder to a project with `stet add DIR me/quantiles`, and then:
+
+```stet
+import me/quantiles { Summary }
+
+fn main() {
+  var latency = Summary<Int>.new(0.001)  // Ranks may be off by 0.1% of the count.
+  for ms in 1..=1_000_000 { latency.add(ms) }
+
+  p99 = latency.quantile(0.99) else return  // This is none if nothing was added.
+  Console.print("p99 is {p99}")                           // 990000, give or take 1000
+  Console.print("{latency.rank(250_001)} were faster")    // 250000, give or take 1000
+  Console.print("cut at {latency.partition(4) else []}")  // Near 250000, 500000 and 750000
+}
+```
+
+`Summary<T>.new` works for any type that has `<`: numbers, Text, Duration, tuples, and records that are `Ordered`. For another type or another order, pass a function that acts like `<=`:
+
+```stet
+import me/quantiles { Summary }
+
+fn is_at_most(a: Text, b: Text) -> Bool { a.lower_ascii() <= b.lower_ascii() }
+
+fn main() {
+  var keys = Summary<Text>.ordered_by(0.01, is_at_most)
+  for key in ["pear", "Fig", "apple", "Quince"] { keys.add(key) }
+  Console.print(keys.quantile(0.5) else "")  // Fig
+}
+```
+
+demo/main.stet is a longer program, which tracks latency and splits a table.
+
+## Calls
+| Call | What it does |
+|-|-|
+| `add(value)` | Adds a value. It fails with `Incomparable` for a NaN, and then changes nothing. |
+| `quantile(q)` | Returns the value at about rank ⌈q × count⌉, counting from 1. |
+| `quantiles([q, …])` | Returns several, for little more than the cost of one. |
+| `rank(value)` | Returns about how many values are strictly below this one. It fails for a NaN. |
+| `partition(parts)` | Returns `parts - 1` cuts, in order. Each part ends with its cut. |
+| `min()`, `max()`, `count` | These are exact. |
+| `tolerance()` | Returns how many ranks an answer may be off by, which is ⌊error × count⌋. |
+| `retained()` | Returns how many values the summary holds. |
+
+The calls that return values return none if the stream is empty. Queries only read the summary.
+
+The error and the fractions are decimals with nine places, so literals such as `0.99` are exact. For a float, use `RankError.near(x)` or `Fraction.near(x)`, which return none if it's out of range. A fraction is from 0 to 1, and an error is between them.
+
+**The error is in ranks, and not in values.** With an error of 0.01, "p99" may be anything from p98 to the maximum, so choose an error that's well below the tail that you care about.
+
+**Equal values share a range of ranks,** and an answer is right if any of those is close enough. A cut can't separate them, so heavy duplication makes parts uneven and can repeat a cut. Call `dedup()` on the cuts if you don't want empty parts. With distinct values, a part's size is within twice the tolerance of an equal share, rounded up or down.
+
+## Costs
+The summary holds O(log(error × count) / error) values. For 268 million Ints and an error of 0.01, it held at most about 200 when they came sorted or scattered, and about 1,200 when they came from both ends toward the middle. Adding one took 20 to 60 ns, and 200 ns in that last order.
+
+Values wait in a batch of up to 1 / error. `rank` scans that batch. The other queries that return values sort a copy of it and copy the samples, so ask for many quantiles in one call.
+
+## What's proved
+For a stream of any length and arrival order:
+- Each quantile, cut and rank is within `tolerance()` ranks of what sorting the stream would give.
+- Each value that's returned was added. The minimum, the maximum and the count are exact, and so are quantiles 0 and 1.
+- A higher quantile is never a lower value, and cuts are in order.
+- A query returns none only if the stream is empty. `add` and `rank` refuse only a value that isn't `<=` itself, and that changes nothing.
+- No index or sum of ranks in this package goes out of range. The count is checked at run time, against 2^56.
+
+The proofs are checked for Int, F64 and Text in their usual order, and for Ints in any consistent order that's given as a table. The code is the same for other types and orders, but those are only tested. An order is consistent if it's transitive and can compare any two values. Nothing checks that yours is, and the answers mean little if it isn't.
+
+## What's only tested
+- **The bound on memory.** The code follows Greenwald and Khanna's rules for which samples to drop, and their paper derives the bound from those. The tests check the rules, and measure the size for ten arrival orders and against an adversary who can see the samples.
+- Rounding a float with `near`, the sizes of parts, and `retained()`.
+
+The tests also compare every kind of answer with sorting the whole stream.
