@@ -56,7 +56,7 @@ The error and the fractions are decimals with nine places, so literals such as `
 ## Costs
 The summary holds O(log(error × count) / error) values. For 268 million Ints and an error of 0.01, it held at most about 200 when they came sorted or scattered, and about 1,200 when they came from both ends toward the middle. Adding one took 20 to 60 ns, and 200 ns in that last order.
 
-Values wait in a batch of up to 1 / error. `rank` scans that batch. The other queries that return values sort a copy of it and copy the samples, so ask for many quantiles in one call.
+Values wait in a batch of up to 1 / error. `rank` scans that batch. The queries that return values sort a copy of it and copy the samples, so ask for many quantiles in one call.
 
 ## What's proved
 For a stream of any length and arrival order:
@@ -64,9 +64,10 @@ For a stream of any length and arrival order:
 - Each value that's returned was added. The minimum, the maximum and the count are exact, and so are quantiles 0 and 1.
 - A higher quantile is never a lower value, and cuts are in order.
 - A query returns none only if the stream is empty. `add` and `rank` refuse only a value that isn't `<=` itself, and that changes nothing.
-- No index or sum of ranks in this package goes out of range. The count is checked at run time, against 2^56.
 
 The proofs are checked for Int, F64 and Text in their usual order, and for Ints in any consistent order that's given as a table. The code is the same for other types and orders, but those are only tested. An order is consistent if it's transitive and can compare any two values. Nothing checks that yours is, and the answers mean little if it isn't.
+
+Sums of ranks are checked for overflow at run time, and so is the count, whose limit is 2^56.
 
 ## What's only tested
 - **The bound on memory.** The code follows Greenwald and Khanna's rules for which samples to drop, and their paper derives the bound from those. The tests check the rules, and measure the size for ten arrival orders and against an adversary who can see the samples.

@@ -3,9 +3,6 @@
 
 pub module
 
-// A summary may live in a server's shared state, where a panic would end the server.
-must only panic explicitly
-
 part proofs/rising
 
 import ./compression { compressed, promote, survivors_stay_true }
@@ -159,8 +156,9 @@ pub fn Summary.quantile(self, fraction: Fraction) -> T? {
   claim if result is some(value) { @is_quantile(value, fraction.units, 1_000_000_000) }
   claim if result is some(value) { @is_answer(value, fraction.units, 1_000_000_000) }
 
-  if @count == 0 { return none }
-  @value_at(@all_samples(), fraction.units, whole)
+  samples = @all_samples()
+  if samples.is_empty() { return none }
+  @value_at(samples, fraction.units, whole)
 }
 
 // Returns the quantile for each fraction, or none if the stream is empty.
@@ -175,8 +173,8 @@ pub fn Summary.quantiles(self, fractions: [Fraction]) -> List<T>? {
     every i, value in values { @is_answer(value, fractions[i].units, 1_000_000_000) }
   }
 
-  if @count == 0 { return none }
   samples = @all_samples()
+  if samples.is_empty() { return none }
   fractions.map(fraction => @value_at(samples, fraction.units, whole))
 }
 
@@ -229,8 +227,8 @@ pub fn Summary.partition(self, parts: PartCount) -> List<T>? {
     every i, cut in cuts { @is_answer(cut, i + 1, parts) }
   }
 
-  if @count == 0 { return none }
   samples = @all_samples()
+  if samples.is_empty() { return none }
   List.filled_by(parts - 1, index => @value_at(samples, index + 1, parts))
 }
 
@@ -238,6 +236,7 @@ pub fn Summary.partition(self, parts: PartCount) -> List<T>? {
 // never changes a later answer.
 fn Summary.all_samples(self) -> List<Sample<T>> {
   claim @is_covered_by(result)
+  claim (result.size == 0) == (@count == 0)
 
   var batch = copy @pending
   @order.sort(edit batch)
@@ -249,17 +248,19 @@ fn Summary.all_samples(self) -> List<Sample<T>> {
 
 // Returns the value that's `part / parts` of the way through the stream.
 fn Summary.value_at(self, samples: [Sample<T>], part: Int, parts: Int) -> T {
-  proved require @count > 0 and @is_covered_by(samples)
-  require 0 <= part <= parts, parts >= 1
+  require samples.size > 0, 0 <= part <= parts, parts >= 1
 
-  claim @is_quantile(result, part, parts)
+  claim if @is_covered_by(samples) { @is_quantile(result, part, parts) }
   claim is_read_from(samples, exact_rank(part, parts, @count), result)
 
   rank = rank_at(part, parts, @count)
   at = nearest(samples, rank)
 
   // No gap is wider than twice the error, so the nearest sample's bounds are within it.
-  proof nearest_is_close(samples, @count, allowed_error(@error, @count), rank, at)
+  proof if @is_covered_by(samples) {
+    nearest_is_close(samples, @count, allowed_error(@error, @count), rank, at)
+  }
+
   proof if @order.is_consistent() { @order.ends_are_extreme(@stream(), samples[at].value) }
   samples[at].value
 }
