@@ -126,9 +126,13 @@ fn Summary.absorb_pending(edit self, batch_number: Int) {
   prove is_ranked(@samples, sampled.values.size, widest_gap)
   samples = merged(replace(edit @samples, []), @pending, @order, sampled, proof_only(widest_gap))
   proof reordering_keeps_truth(samples, sampled.values, @pending, arrived, @order)
+
+  // The merged samples are true of the whole stream.
   prove if @order.is_consistent() { describes(samples, @sampled.values, @order) }
   spec uncompressed = samples
   @samples = compressed(samples, widest_gap)
+
+  // Dropping some leaves the rest true.
   proof survivors_stay_true(uncompressed, @samples, @sampled.values, @order)
   @pending.clear()
 }

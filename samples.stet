@@ -33,6 +33,7 @@ pub fn merged<T: Owned + Copy>(
   var out = List<Sample<T>>(), placed = 0, passed = 0
   out.reserve(samples.size + batch.size)
   for at, sample in take samples {
+    // `passed` is the lower end of the gap before this sample.
     invariant passed == merge.floor(at) and 0 <= placed <= batch.size
 
     // The output so far is right. Each lemma below carries that past one push.
