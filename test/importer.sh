@@ -1,0 +1,65 @@
+#!/bin/sh
+# Adds the package to a new project, and checks that its users are left with nothing to prove.
+# A `proved require` or a `must` line in the package can make this fail.
+set -eu
+
+package=$PWD
+project=$(mktemp -d)
+trap 'rm -rf "$project"' EXIT
+cd "$project"
+stet new . tool empty
+stet add "$package" me/quantiles
+
+cat > src/main.stet <<'END'
+// This has no Summary<Int>, which the package's own programs all have.
+import me/quantiles { Summary }
+
+data Version { major: Int, label: Text }
+
+Version is Ordered
+
+data Rectangle { width: Int, height: Int }
+
+// This can overflow, so nothing can be proved of it.
+fn is_no_larger(a: Rectangle, b: Rectangle) -> Bool { a.width * a.height <= b.width * b.height }
+
+// This can panic, has a loop and holds a value.
+fn is_listed_no_later(names: [Text], a: Text, b: Text) -> Bool {
+  for name in names {
+    if name == a or name == b { return name == a }
+  }
+
+  panic("neither is listed")
+}
+
+// This isn't transitive.
+fn loses_or_draws(a: u8, b: u8) -> Bool { (Int(b) - Int(a)).floor_mod(3) <= 1 }
+
+// Makes every call, and prints the median.
+fn report<T: Owned + Copy + Shown>(take summary: Summary<T>, values: [T]) {
+  for value in values { summary.add(value) }
+  for value in values { _ = summary.rank(value) }
+  _ = (summary.min(), summary.max(), summary.quantiles([0.1, 0.9]), summary.partition(4))
+  _ = (summary.count, summary.tolerance(), summary.retained())
+  if summary.quantile(0.5) is some(median) { Console.print("{median}") }
+}
+
+fn main() {
+  report(Summary<F64>.new(0.1), [2.5, 0.5, 1.5])
+  report(Summary<Version>.new(0.1), [Version { major: 2, label: "beta" }])
+  report(Summary<Rectangle>.ordered_by(0.1, is_no_larger), [Rectangle { width: 2, height: 3 }])
+  sizes: List<Text> = ["small", "medium", "large"]
+  report(Summary<Text>.ordered_by(0.1, is_listed_no_later(sizes, _, _)), sizes)
+  report(Summary<u8>.ordered_by(0.1, loses_or_draws), [7])
+}
+END
+
+stet prove --thorough
+stet run > printed.txt
+diff - printed.txt <<'END'
+1.5
+Version { major: 2, label: "beta" }
+Rectangle { width: 2, height: 3 }
+medium
+7
+END
