@@ -64,10 +64,11 @@ For a stream of any length and arrival order:
 - Each value that's returned was added. The minimum, the maximum and the count are exact, and so are quantiles 0 and 1.
 - A higher quantile is never a lower value, and cuts are in order.
 - A query returns none only if the stream is empty. `add` and `rank` refuse only a value that isn't `<=` itself, and that changes nothing.
+- No call panics, unless your comparison does or the count passes 2^56. So no index or sum of ranks goes out of range.
 
 The proofs are checked for Int, F64 and Text in their usual order, and for Ints in any consistent order that's given as a table. The code is the same for other types and orders, but those are only tested. An order is consistent if it's transitive and can compare any two values. Nothing checks that yours is, and the answers mean little if it isn't.
 
-Sums of ranks are checked for overflow at run time, and so is the count, whose limit is 2^56.
+The count's limit is checked at run time.
 
 ## What's only tested
 - **The bound on memory.** The code follows Greenwald and Khanna's rules for which samples to drop, and their paper derives the bound from those. The tests check the rules, and measure the size for ten arrival orders and against an adversary who can see the samples.

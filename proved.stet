@@ -2,6 +2,11 @@
 // import it.
 //
 // Generic code is proved for the types and orders that it's given, so these functions give it some.
+
+// A summary may live in a server's shared state, where a panic would end the server. This line
+// covers the whole package. It's here because in quantiles.stet it would bind importers too.
+must only panic explicitly
+
 import ./quantiles { Fraction, PartCount, RankError, Summary }
 
 pub data Questions { low: Fraction, high: Fraction, parts: PartCount }
@@ -26,6 +31,11 @@ pub fn use_with_any_order(error: RankError, pairs: [(Int, Int)], value: Int, que
 fn is_listed(pairs: [(Int, Int)], a: Int, b: Int) -> Bool { pairs.has((a, b)) }
 
 fn use<T: Owned + Copy>(take summary: Summary<T>, value: T, questions: Questions) {
+  require summary.count < Size.largest()
+
+  // Unlike the `must` line, this covers std's code and each `else never` too.
+  claim never panics
+
   Questions { low, high, parts } = questions
   summary.add(value)
   _ = (summary.min(), summary.max(), summary.quantile(low), summary.quantiles([low, high]))

@@ -160,9 +160,8 @@ pub fn Summary.quantile(self, fraction: Fraction) -> T? {
   claim if result is some(value) { @is_quantile(value, fraction.units, 1_000_000_000) }
   claim if result is some(value) { @is_answer(value, fraction.units, 1_000_000_000) }
 
-  samples = @all_samples()
-  if samples.is_empty() { return none }
-  @value_at(samples, fraction.units, whole)
+  if @count == 0 { return none }
+  @value_at(@all_samples(), fraction.units, whole)
 }
 
 // Returns the quantile for each fraction, or none if the stream is empty.
@@ -177,8 +176,8 @@ pub fn Summary.quantiles(self, fractions: [Fraction]) -> List<T>? {
     every i, value in values { @is_answer(value, fractions[i].units, 1_000_000_000) }
   }
 
+  if @count == 0 { return none }
   samples = @all_samples()
-  if samples.is_empty() { return none }
   fractions.map(fraction => @value_at(samples, fraction.units, whole))
 }
 
@@ -231,8 +230,8 @@ pub fn Summary.partition(self, parts: PartCount) -> List<T>? {
     every i, cut in cuts { @is_answer(cut, i + 1, parts) }
   }
 
+  if @count == 0 { return none }
   samples = @all_samples()
-  if samples.is_empty() { return none }
   List.filled_by(parts - 1, index => @value_at(samples, index + 1, parts))
 }
 
@@ -240,7 +239,6 @@ pub fn Summary.partition(self, parts: PartCount) -> List<T>? {
 // never changes a later answer.
 fn Summary.all_samples(self) -> List<Sample<T>> {
   claim @is_covered_by(result)
-  claim (result.size == 0) == (@count == 0)
 
   var batch = copy @pending
   @order.sort(edit batch)
@@ -252,19 +250,17 @@ fn Summary.all_samples(self) -> List<Sample<T>> {
 
 // Returns the value that's `part / parts` of the way through the stream.
 fn Summary.value_at(self, samples: [Sample<T>], part: Int, parts: Int) -> T {
-  require samples.size > 0, 0 <= part <= parts, parts >= 1
+  proved require @count > 0 and @is_covered_by(samples)
+  require 0 <= part <= parts, parts >= 1
 
-  claim if @is_covered_by(samples) { @is_quantile(result, part, parts) }
+  claim @is_quantile(result, part, parts)
   claim is_read_from(samples, exact_rank(part, parts, @count), result)
 
   rank = rank_at(part, parts, @count)
   at = nearest(samples, rank)
 
   // No gap is wider than twice the error, so the nearest sample's bounds are within it.
-  proof if @is_covered_by(samples) {
-    nearest_is_close(samples, @count, allowed_error(@error, @count), rank, at)
-  }
-
+  proof nearest_is_close(samples, @count, allowed_error(@error, @count), rank, at)
   proof if @order.is_consistent() { @order.ends_are_extreme(@stream(), samples[at].value) }
   samples[at].value
 }

@@ -9,11 +9,13 @@ part proofs/merging, proofs/reading
 import ./order { History, Order }
 
 // Ranks count from 1. The band is about the base-2 logarithm of the sample's age in batches.
-pub data Sample<T: Owned> { value: T, min_rank: Int, max_rank: Int, band: Int = 0 }
+pub data Sample<T: Owned> { value: T, min_rank: Size, max_rank: Size, band: Int = 0 }
 
 // Adds a sorted batch of new values to the samples. No gap gets wider, since a new value takes its
 // bounds from the samples on either side of it.
-pub fn merged<T: Owned + Copy>(
+//
+// If this were `pub`, each importer would have to prove its `proved require` lines again.
+internal fn merged<T: Owned + Copy>(
   take samples: List<Sample<T>>,
   batch: [T],
   order: Order<T>,
@@ -21,11 +23,13 @@ pub fn merged<T: Owned + Copy>(
   seen: ProofOnly<History<T>>,
   widest_gap: ProofOnly<Int>,
 ) -> List<Sample<T>> {
-  spec was_ranked = is_ranked(old samples, seen.values.size, widest_gap)
-  spec was_true = order.is_consistent() and describes(old samples, seen.values, order)
+  proved require is_ranked(samples, seen.values.size, widest_gap)
+  proved require seen.values.size + batch.size <= Size.largest()
 
-  claim if was_ranked { is_ranked(result, seen.values.size + batch.size, widest_gap) }
-  claim if was_ranked and was_true and order.is_sorted(batch) {
+  claim is_ranked(result, seen.values.size + batch.size, widest_gap)
+  claim if order.is_consistent()
+      and describes(old samples, seen.values, order)
+      and order.is_sorted(batch) {
     describes(result, seen.values + batch, order)
   }
 
