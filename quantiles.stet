@@ -176,9 +176,19 @@ pub fn Summary.quantiles(self, fractions: [Fraction]) -> List<T>? {
     every i, value in values { @is_answer(value, fractions[i].units, 1_000_000_000) }
   }
 
+  claim if result is some(values) and @order.is_consistent() {
+    every i, low in fractions {
+      every j, high in fractions {
+        if low <= high { @order.at_most(values[i], values[j]) }
+      }
+    }
+  }
+
   if @count == 0 { return none }
   samples = @all_samples()
-  fractions.map(fraction => @value_at(samples, fraction.units, whole))
+  values = fractions.map(fraction => @value_at(samples, fraction.units, whole))
+  proof @quantiles_rise(samples, fractions, values)
+  values
 }
 
 // Returns the exact minimum, or none if the stream is empty.
@@ -230,9 +240,13 @@ pub fn Summary.partition(self, parts: PartCount) -> List<T>? {
     every i, cut in cuts { @is_answer(cut, i + 1, parts) }
   }
 
+  claim if result is some(cuts) and @order.is_consistent() { @order.is_sorted(cuts) }
+
   if @count == 0 { return none }
   samples = @all_samples()
-  List.filled_by(parts - 1, index => @value_at(samples, index + 1, parts))
+  cuts = List.filled_by(parts - 1, index => @value_at(samples, index + 1, parts))
+  proof @cuts_rise(samples, parts, cuts)
+  cuts
 }
 
 // Returns samples that cover the pending values too. It works on copies, so that asking a question
