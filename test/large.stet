@@ -1,6 +1,7 @@
 // Runs long streams through an optimized summary, checks its answers and its size, and prints how
 // long each took. An argument sets the length, as a power of two.
 import quantiles { RankError, Summary }
+import tasks
 
 // Each stream is the numbers from 0 to size - 1 in some order, so a value is its own rank.
 type Arrival = ascending | descending | inward | scattered
@@ -17,6 +18,8 @@ fn value_at(arrival: Arrival, i: Int, size: Int) -> Int {
     }
   }
 }
+
+fn room_for(batch_size: Int, doublings: Int) -> Int { batch_size * (doublings + 3) }
 
 fn passes(arrival: Arrival, batch_size: Int, doublings: Int) -> Bool {
   size = 1 << doublings
@@ -36,9 +39,19 @@ fn passes(arrival: Arrival, batch_size: Int, doublings: Int) -> Bool {
 
   Console.print("{arrival}, error {summary.error}: off by {worst}, held {peak}, took {elapsed}")
   worst <= size / batch_size
-    and peak <= batch_size * (doublings + 3)
+    and peak <= room_for(batch_size, doublings)
     and summary.min() == 0
     and summary.max() == size - 1
+}
+
+// The runtime counts all of the heap, including spare room in lists and whatever `retained` might
+// leave out. A sample takes 32 bytes, and a merge has two lists of them.
+fn passes_in_little_memory(arrival: Arrival, batch_size: Int, doublings: Int) -> Bool {
+  limits = tasks.Limits { memory: 64 * room_for(batch_size, doublings) }
+  tasks.isolated(limits: limits, () => passes(arrival, batch_size, doublings)) catch stop {
+    Console.print("{arrival}, batches of {batch_size}: {stop}")
+    false
+  }
 }
 
 fn main() -> u8 {
@@ -46,7 +59,7 @@ fn main() -> u8 {
   var failures = 0
   for arrival in Arrival.all {
     for batch_size in [100, 10_000] {
-      if not passes(arrival, batch_size, doublings) { failures += 1 }
+      if not passes_in_little_memory(arrival, batch_size, doublings) { failures += 1 }
     }
   }
 
