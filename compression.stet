@@ -33,6 +33,7 @@ pub fn compressed<T: Owned>(take samples: List<Sample<T>>, widest_gap: Int) -> L
   }
 
   claim if is_ranked(all, count, widest_gap) { is_ranked(result, count, widest_gap) }
+  claim if is_ranked(all, count, widest_gap) { is_compact(result, widest_gap) }
 
   var kept = List<Sample<T>>()
   kept.reserve(samples.size)
@@ -47,9 +48,12 @@ pub fn compressed<T: Owned>(take samples: List<Sample<T>>, widest_gap: Int) -> L
       kept.size > 0 and identical(kept[kept.size - 1], all[at - 1])
     }
 
+    invariant if is_ranked(all, count, widest_gap) { is_compact(kept, widest_gap) }
+
     while droppable_from(kept, next, widest_gap) is some(start) {
       invariant (at == 0) == (kept.size == 0)
       invariant if is_ranked(all, count, widest_gap) { starts_well(kept, widest_gap) }
+      invariant if is_ranked(all, count, widest_gap) { is_compact(kept, widest_gap) }
       invariant if is_ranked(all, count, widest_gap) and at > 0 {
         kept[kept.size - 1].min_rank < next.min_rank
           and kept[kept.size - 1].max_rank < next.max_rank
@@ -58,9 +62,11 @@ pub fn compressed<T: Owned>(take samples: List<Sample<T>>, widest_gap: Int) -> L
 
       decreases kept.size
 
+      proof a_prefix_is_compact(kept, start, widest_gap)
       kept.truncate(start)
     }
 
+    proof if is_ranked(all, count, widest_gap) { pushing_keeps_compact(kept, next, widest_gap) }
     kept.push(next)
   }
 
@@ -74,6 +80,10 @@ fn droppable_from<T: Owned>(kept: [Sample<T>], next: Sample<T>, widest_gap: Int)
     1 <= start < kept.size and next.max_rank - kept[start - 1].min_rank <= widest_gap
   }
 
+  claim if result is none and starts_well(kept, widest_gap) {
+    last_has_to_stay(kept, next, widest_gap)
+  }
+
   band = (try kept.last()).band
   if band > next.band { return none }
   for start in reverse 1..kept.size {
@@ -83,6 +93,44 @@ fn droppable_from<T: Owned>(kept: [Sample<T>], next: Sample<T>, widest_gap: Int)
   }
 
   none
+}
+
+// Nothing below here is compiled.
+
+// Wherever a sample is between two that are at least as old, those two are too far apart for it to
+// go.
+pub spec fn is_compact<T: Owned>(samples: [Sample<T>], widest_gap: Int) -> Bool {
+  opaque
+
+  every k in 0..samples.size {
+    every j in 0..k {
+      every i in 0..j {
+        if samples[j].band <= samples[i].band and samples[j].band <= samples[k].band {
+          samples[k].max_rank - samples[i].min_rank > widest_gap
+        }
+      }
+    }
+  }
+}
+
+// The same, for the last sample that's kept, when it's followed by the next.
+spec fn last_has_to_stay<T: Owned>(kept: [Sample<T>], next: Sample<T>, widest_gap: Int) -> Bool {
+  every i in 0..kept.size - 1 {
+    if kept[kept.size - 1].band <= kept[i].band and kept[kept.size - 1].band <= next.band {
+      next.max_rank - kept[i].min_rank > widest_gap
+    }
+  }
+}
+
+proof fn a_prefix_is_compact<T: Owned>(kept: [Sample<T>], size: Int, widest_gap: Int) {
+  require 0 <= size <= kept.size
+  claim if is_compact(kept, widest_gap) { is_compact(kept[..size], widest_gap) }
+}
+
+proof fn pushing_keeps_compact<T: Owned>(kept: [Sample<T>], next: Sample<T>, widest_gap: Int) {
+  require is_compact(kept, widest_gap), last_has_to_stay(kept, next, widest_gap)
+  require kept.size == 0 or kept[kept.size - 1].max_rank < next.max_rank
+  claim is_compact(kept + [next], widest_gap)
 }
 
 // Whether a list is true depends only on its samples' values and bounds. So it's still true after
