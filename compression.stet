@@ -5,16 +5,14 @@
 // - A sample is only dropped if the next one is in the same band or an older one.
 // - It takes with it the whole run of younger samples just before it, or else it stays.
 
+import ./bands { have_aged }
 import ./order { Order }
 import ./samples { Sample, describes, is_ranked, starts_well }
 
 // Moves samples up a band as they age. Those in band b move at each batch whose number is a
 // multiple of 2^b, so each band lasts about twice as long as the one before, and is never split up.
-pub fn promote<T: Owned>(edit samples: List<Sample<T>>, batch_number: Int) {
-  claim samples.size == (old samples).size
-  claim every i, sample in samples {
-    identical(sample, Sample { ..(old samples)[i], band: sample.band })
-  }
+pub fn promote<T: Owned>(edit samples: List<Sample<T>>, batch_number: Size) {
+  claim have_aged(old samples, samples, batch_number)
 
   highest_due = batch_number.trailing_zeros()
   for edit sample in samples {

@@ -3,8 +3,9 @@
 
 pub module
 
-part proofs/rising
+part proofs/batches, proofs/rising
 
+import ./bands { aging_keeps_room, have_room, newcomers_have_room, survivors_have_room }
 import ./compression { compressed, promote, survivors_stay_true }
 import ./order { History, Order, appears_in }
 import ./samples {
@@ -58,13 +59,16 @@ pub type Summary<T: Owned + Copy> {
   sampled: ProofOnly<History<T>>,
 }
   claim @count == @sampled.values.size + @pending.size
-  claim is_ranked(
-    @samples,
-    @sampled.values.size,
-    2 * allowed_error(@error, @sampled.values.size) + 1,
-  )
+  claim is_ranked(@samples, @sampled.values.size, gap_limit(@error, @sampled.values.size))
   claim @order.can_compare(@sampled.values) and @order.can_compare(@pending)
   claim if @order.is_consistent() { describes(@samples, @sampled.values, @order) }
+  claim @pending.size < values_per_rank(@error)
+  claim @sampled.values.size % values_per_rank(@error) == 0
+  claim have_room(
+    @samples,
+    @sampled.values.size / values_per_rank(@error),
+    gap_limit(@error, @sampled.values.size),
+  )
 
 // Returns an empty summary that orders values as `<` does.
 pub fn Summary.new<T: Owned + Copy + Ordered>(error: RankError) -> Summary<T> {
@@ -103,29 +107,47 @@ pub fn Summary.add(edit self, take value: T) fails Incomparable {
   claim @error == old @error and identical(@order, old @order)
 
   if not @order.at_most(value, value) { fail Incomparable {} }
-  @pending.push(value)
-  @count += 1
 
   // A batch is just enough values to allow one more rank of error.
   batch_size = whole.ceil_div(@error.units)
-  if @pending.size >= batch_size { @absorb_pending(@count / batch_size) }
+  if @pending.size + 1 < batch_size {
+    @pending.push(value)
+    @count += 1
+  } else {
+    @finish_batch(value, batch_size)
+  }
 }
 
-// Merges the pending values into the samples, and drops the samples that are no longer needed.
-fn Summary.absorb_pending(edit self, batch_number: Int) {
-  claim identical(@stream(), (old self).stream())
+// Adds a batch's last value, merges the batch into the samples, and drops the samples that are no
+// longer needed.
+fn Summary.finish_batch(edit self, take value: T, batch_size: Int) {
+  proved require @order.at_most(value, value)
+  proved require batch_size == values_per_rank(@error) and batch_size == @pending.size + 1
+  require batch_size > 0
+
+  claim identical(@stream(), (old self).stream() + [old value])
   claim @error == old @error and identical(@order, old @order)
+
+  @pending.push(value)
+  @count += 1
+  batch_number = @count / batch_size
+  widest_gap = 2 * tolerance_of(@error, @count) + 1
 
   spec arrived = @pending
   sampled = @sampled
+  spec old_gap = gap_limit(@error, sampled.values.size)
+  proof a_batch_widens_gaps(@error, sampled.values.size)
   @sampled = proof_only(History { values: @sampled.values + @pending })
   @order.sort(edit @pending)
   promote(edit @samples, batch_number)
   proof survivors_stay_true(old @samples, @samples, sampled.values, @order)
-  widest_gap = 2 * tolerance_of(@error, @count) + 1
-  prove is_ranked(@samples, sampled.values.size, widest_gap)
-  samples = merged(replace(edit @samples, []), @pending, @order, sampled, proof_only(widest_gap))
+  proof aging_keeps_room(old @samples, @samples, batch_number, old_gap)
+  prove is_ranked(@samples, sampled.values.size, old_gap)
+  spec aged = @samples
+  samples = merged(replace(edit @samples, []), @pending, @order, sampled, proof_only(old_gap))
   proof reordering_keeps_truth(samples, sampled.values, @pending, arrived, @order)
+  proof newcomers_have_room(aged, samples, batch_number, old_gap, widest_gap)
+  prove is_ranked(samples, @count, widest_gap)
 
   // The merged samples are true of the whole stream.
   prove if @order.is_consistent() { describes(samples, @sampled.values, @order) }
@@ -134,6 +156,7 @@ fn Summary.absorb_pending(edit self, batch_number: Int) {
 
   // Dropping some leaves the rest true.
   proof survivors_stay_true(uncompressed, @samples, @sampled.values, @order)
+  proof survivors_have_room(uncompressed, @samples, batch_number, widest_gap)
   @pending.clear()
 }
 
@@ -256,8 +279,7 @@ fn Summary.all_samples(self) -> List<Sample<T>> {
 
   var batch = copy @pending
   @order.sort(edit batch)
-  samples =
-    merged(@samples, batch, @order, @sampled, proof_only(2 * allowed_error(@error, @count) + 1))
+  samples = merged(@samples, batch, @order, @sampled, proof_only(gap_limit(@error, @count)))
   proof reordering_keeps_truth(samples, @sampled.values, batch, @pending, @order)
   samples
 }
@@ -301,6 +323,16 @@ pub spec fn allowed_error(error: RankError, count: Int) -> Int {
   count * error.units / 1_000_000_000
 }
 
+// How many more values it takes to allow one more rank of error, which is 1 / error, rounded up.
+pub spec fn values_per_rank(error: RankError) -> Int {
+  claim result >= 2
+
+  Int(1_000_000_000).ceil_div(error.units)
+}
+
+// An answer is off by at most half of a gap between samples, so this is the widest that one can be.
+spec fn gap_limit(error: RankError, count: Int) -> Int { 2 * allowed_error(error, count) + 1 }
+
 // Where sorting would find the value that's `part / parts` of the way through, counting from 1.
 pub spec fn exact_rank(part: Int, parts: Int, count: Int) -> Int {
   if parts < 1 { 1 } else { max((count * part).ceil_div(parts), 1) }
@@ -320,7 +352,7 @@ pub spec fn Summary.is_quantile(self, value: T, part: Int, parts: Int) -> Bool {
 }
 
 spec fn Summary.is_covered_by(self, samples: [Sample<T>]) -> Bool {
-  is_ranked(samples, @count, 2 * allowed_error(@error, @count) + 1)
+  is_ranked(samples, @count, gap_limit(@error, @count))
     and if @order.is_consistent() { describes(samples, @stream(), @order) }
 }
 

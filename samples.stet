@@ -6,6 +6,7 @@
 
 part proofs/merging, proofs/reading
 
+import ./bands { comes_from }
 import ./order { History, Order }
 
 // Ranks count from 1. The band is about the base-2 logarithm of the sample's age in batches.
@@ -33,6 +34,8 @@ internal fn merged<T: Owned + Copy>(
     describes(result, seen.values + batch, order)
   }
 
+  claim every sample in result { comes_from(sample, old samples, widest_gap) }
+
   spec merge = Merge { samples, batch, seen: seen.values, widest_gap }
   var out = List<Sample<T>>(), placed = 0, passed = 0
   out.reserve(samples.size + batch.size)
@@ -42,10 +45,12 @@ internal fn merged<T: Owned + Copy>(
 
     // The output so far is right. Each lemma below carries that past one push.
     invariant merge.has_reached(out, at, placed, order)
+    invariant every made in out { comes_from(made, merge.samples, widest_gap) }
 
     while placed < batch.size and not order.at_most(sample.value, batch[placed]) {
       // It stays right as values go into the gap before this sample.
       invariant 0 <= placed <= batch.size and merge.has_reached(out, at, placed, order)
+      invariant every made in out { comes_from(made, merge.samples, widest_gap) }
 
       new = Sample {
         value: batch[placed],
@@ -68,6 +73,7 @@ internal fn merged<T: Owned + Copy>(
   for index in placed..batch.size {
     // It stays right past the last sample too.
     invariant merge.has_reached(out, merge.samples.size, index, order)
+    invariant every made in out { comes_from(made, merge.samples, widest_gap) }
 
     new = Sample { value: batch[index], min_rank: passed + index + 1, max_rank: passed + index + 1 }
     proof placing_a_value(merge, out, merge.samples.size, index, new, order)

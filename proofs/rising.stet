@@ -69,6 +69,5 @@ proof fn Summary.readings_rise(
   claim @order.at_most(low, high)
 
   // A later point has a rank that's no lower, and so a nearest sample that's no earlier.
-  widest_gap = 2 * allowed_error(@error, @count) + 1
-  nearest_rises(samples, @stream(), widest_gap, @order, low_rank, high_rank)
+  nearest_rises(samples, @stream(), gap_limit(@error, @count), @order, low_rank, high_rank)
 }
