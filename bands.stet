@@ -1,7 +1,9 @@
 // What a sample's band says about its age, and why that bounds the number of samples. Nothing in
 // this module is compiled.
 
-import ./samples { Sample }
+part proofs/weighing
+
+import ./samples { Sample, starts_well }
 
 // No sample gets this old, since the count is at most 2^56.
 pub const band_limit = 60
@@ -125,4 +127,57 @@ pub proof fn survivors_have_room<T: Owned>(
   }
 
   claim have_room(after, batches, widest_gap)
+}
+
+// Where the gap after these samples starts.
+pub spec fn floor_of<T: Owned>(samples: [Sample<T>]) -> Int {
+  if samples.size == 0 { 0 } else { samples[samples.size - 1].min_rank }
+}
+
+pub spec fn has_older<T: Owned>(samples: [Sample<T>], band: Int) -> Bool {
+  any sample in samples { sample.band > band }
+}
+
+// Adds up the ranks that belong to the samples in this band and the younger ones. Each has those
+// from the last `min_rank` to its own, which count twice, and those from its `max_rank` to the
+// next, which for the last sample is `ceiling`. So a new value weighs at most 3.
+//
+// The second part is left out until there's an older sample, since a young minimum may be followed
+// by the ranks of old samples that were dropped.
+pub spec fn weight<T: Owned>(samples: [Sample<T>], ceiling: Int, band: Int) -> Int {
+  last = samples.last() else return 0
+  rest = samples[..samples.size - 1]
+  below = last.min_rank - floor_of(rest)
+  above = if has_older(rest, band) { ceiling - last.max_rank } else { 0 }
+  weight(rest, last.max_rank, band) + if last.band <= band { 2 * below + above } else { 0 }
+}
+
+// In every band, one list weighs at most `extra` more than another. Each has its own ceiling.
+pub spec fn is_no_heavier<T: Owned>(
+  after: [Sample<T>],
+  after_ceiling: Int,
+  before: [Sample<T>],
+  before_ceiling: Int,
+  extra: Int,
+) -> Bool {
+  opaque
+
+  every band in 0..band_limit {
+    has_older(after, band) == has_older(before, band)
+      and weight(after, after_ceiling, band) <= weight(before, before_ceiling, band) + extra
+  }
+}
+
+// Young samples only stand for young values, so they weigh no more than their batches did when new.
+pub spec fn are_light<T: Owned>(
+  samples: [Sample<T>],
+  ceiling: Int,
+  batches: Int,
+  batch_size: Int,
+) -> Bool {
+  opaque
+
+  every band in 0..band_limit {
+    weight(samples, ceiling, band) <= 3 * batch_size * span(band, batches)
+  }
 }

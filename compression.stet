@@ -5,7 +5,9 @@
 // - A sample is only dropped if the next one is in the same band or an older one.
 // - It takes with it the whole run of younger samples just before it, or else it stays.
 
-import ./bands { have_aged }
+import ./bands {
+  floor_of, have_aged, is_no_heavier, weighing_a_dropped_run, weighing_a_moved_sample,
+}
 import ./order { Order }
 import ./samples { Sample, describes, is_ranked, starts_well }
 
@@ -25,13 +27,15 @@ pub fn promote<T: Owned>(edit samples: List<Sample<T>>, batch_number: Size) {
 pub fn compressed<T: Owned>(take samples: List<Sample<T>>, widest_gap: Int) -> List<Sample<T>> {
   spec all = old samples
   spec count = if all.size == 0 { 0 } else { all[all.size - 1].min_rank }
+  spec was_ranked = is_ranked(all, count, widest_gap)
 
   claim every sample in result {
     any other in all { identical(other, sample) }
   }
 
-  claim if is_ranked(all, count, widest_gap) { is_ranked(result, count, widest_gap) }
-  claim if is_ranked(all, count, widest_gap) { is_compact(result, widest_gap) }
+  claim if was_ranked { is_ranked(result, count, widest_gap) }
+  claim if was_ranked { is_compact(result, widest_gap) }
+  claim if was_ranked { is_no_heavier(result, count + 1, all, count + 1, 0) }
 
   var kept = List<Sample<T>>()
   kept.reserve(samples.size)
@@ -46,13 +50,19 @@ pub fn compressed<T: Owned>(take samples: List<Sample<T>>, widest_gap: Int) -> L
       kept.size > 0 and identical(kept[kept.size - 1], all[at - 1])
     }
 
-    invariant if is_ranked(all, count, widest_gap) { is_compact(kept, widest_gap) }
+    invariant if was_ranked { is_compact(kept, widest_gap) }
+    invariant if was_ranked { stands_for(kept, all, at) }
+
+    proof if was_ranked {
+      weighing_a_moved_sample(kept, next, all, at, ceiling_at(all, at + 1), 0)
+    }
 
     while droppable_from(kept, next, widest_gap) is some(start) {
       invariant (at == 0) == (kept.size == 0)
-      invariant if is_ranked(all, count, widest_gap) { starts_well(kept, widest_gap) }
-      invariant if is_ranked(all, count, widest_gap) { is_compact(kept, widest_gap) }
-      invariant if is_ranked(all, count, widest_gap) and at > 0 {
+      invariant if was_ranked { starts_well(kept, widest_gap) }
+      invariant if was_ranked { is_compact(kept, widest_gap) }
+      invariant if was_ranked { stands_for(kept + [next], all, at + 1) }
+      invariant if was_ranked and at > 0 {
         kept[kept.size - 1].min_rank < next.min_rank
           and kept[kept.size - 1].max_rank < next.max_rank
           and next.max_rank - kept[kept.size - 1].min_rank <= widest_gap
@@ -61,10 +71,21 @@ pub fn compressed<T: Owned>(take samples: List<Sample<T>>, widest_gap: Int) -> L
       decreases kept.size
 
       proof a_prefix_is_compact(kept, start, widest_gap)
+      proof if was_ranked {
+        weighing_a_dropped_run(
+          kept,
+          start,
+          next,
+          ceiling_at(all, at + 1),
+          all[..at + 1],
+          widest_gap,
+        )
+      }
+
       kept.truncate(start)
     }
 
-    proof if is_ranked(all, count, widest_gap) { pushing_keeps_compact(kept, next, widest_gap) }
+    proof if was_ranked { pushing_keeps_compact(kept, next, widest_gap) }
     kept.push(next)
   }
 
@@ -76,6 +97,12 @@ pub fn compressed<T: Owned>(take samples: List<Sample<T>>, widest_gap: Int) -> L
 fn droppable_from<T: Owned>(kept: [Sample<T>], next: Sample<T>, widest_gap: Int) -> Int? {
   claim if result is some(start) {
     1 <= start < kept.size and next.max_rank - kept[start - 1].min_rank <= widest_gap
+  }
+
+  claim if result is some(start) {
+    every i in start..kept.size {
+      kept[i].band <= next.band and (start == 1 or kept[i].band <= kept[start - 1].band)
+    }
   }
 
   claim if result is none and starts_well(kept, widest_gap) {
@@ -118,6 +145,17 @@ spec fn last_has_to_stay<T: Owned>(kept: [Sample<T>], next: Sample<T>, widest_ga
       next.max_rank - kept[i].min_rank > widest_gap
     }
   }
+}
+
+// Where the gap before samples[at] ends. One past the last rank ends the gap after the last sample.
+spec fn ceiling_at<T: Owned>(samples: [Sample<T>], at: Int) -> Int {
+  if 0 <= at < samples.size { samples[at].max_rank } else { floor_of(samples) + 1 }
+}
+
+// What's kept of the first `done` samples weighs no more than they did.
+spec fn stands_for<T: Owned>(kept: [Sample<T>], all: [Sample<T>], done: Int) -> Bool {
+  0 <= done <= all.size
+    and is_no_heavier(kept, ceiling_at(all, done), all[..done], ceiling_at(all, done), 0)
 }
 
 proof fn a_prefix_is_compact<T: Owned>(kept: [Sample<T>], size: Int, widest_gap: Int) {

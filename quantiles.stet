@@ -5,7 +5,10 @@ pub module
 
 part proofs/batches, proofs/rising
 
-import ./bands { aging_keeps_room, have_room, newcomers_have_room, survivors_have_room }
+import ./bands {
+  a_batch_keeps_them_light, aging_keeps_room, are_light, dropping_keeps_them_light, have_room,
+  newcomers_have_room, survivors_have_room,
+}
 import ./compression { compressed, promote, survivors_stay_true }
 import ./order { History, Order, appears_in }
 import ./samples {
@@ -64,11 +67,7 @@ pub type Summary<T: Owned + Copy> {
   claim if @order.is_consistent() { describes(@samples, @sampled.values, @order) }
   claim @pending.size < values_per_rank(@error)
   claim @sampled.values.size % values_per_rank(@error) == 0
-  claim have_room(
-    @samples,
-    @sampled.values.size / values_per_rank(@error),
-    gap_limit(@error, @sampled.values.size),
-  )
+  claim can_stay_few(@samples, @error, @sampled.values.size)
 
 // Returns an empty summary that orders values as `<` does.
 pub fn Summary.new<T: Owned + Copy + Ordered>(error: RankError) -> Summary<T> {
@@ -147,6 +146,15 @@ fn Summary.finish_batch(edit self, take value: T, batch_size: Int) {
   samples = merged(replace(edit @samples, []), @pending, @order, sampled, proof_only(old_gap))
   proof reordering_keeps_truth(samples, sampled.values, @pending, arrived, @order)
   proof newcomers_have_room(aged, samples, batch_number, old_gap, widest_gap)
+  proof a_batch_keeps_them_light(
+    old @samples,
+    aged,
+    samples,
+    sampled.values.size + 1,
+    batch_number,
+    batch_size,
+    old_gap,
+  )
   prove is_ranked(samples, @count, widest_gap)
 
   // The merged samples are true of the whole stream.
@@ -157,6 +165,7 @@ fn Summary.finish_batch(edit self, take value: T, batch_size: Int) {
   // Dropping some leaves the rest true.
   proof survivors_stay_true(uncompressed, @samples, @sampled.values, @order)
   proof survivors_have_room(uncompressed, @samples, batch_number, widest_gap)
+  proof dropping_keeps_them_light(uncompressed, @samples, @count + 1, batch_number, batch_size)
   @pending.clear()
 }
 

@@ -6,7 +6,7 @@
 
 part proofs/merging, proofs/reading
 
-import ./bands { comes_from }
+import ./bands { comes_from, is_no_heavier, weighing_a_moved_sample, weighing_a_new_sample }
 import ./order { History, Order }
 
 // Ranks count from 1. The band is about the base-2 logarithm of the sample's age in batches.
@@ -35,6 +35,13 @@ internal fn merged<T: Owned + Copy>(
   }
 
   claim every sample in result { comes_from(sample, old samples, widest_gap) }
+  claim is_no_heavier(
+    result,
+    seen.values.size + batch.size + 1,
+    old samples,
+    seen.values.size + 1,
+    3 * batch.size,
+  )
 
   spec merge = Merge { samples, batch, seen: seen.values, widest_gap }
   var out = List<Sample<T>>(), placed = 0, passed = 0

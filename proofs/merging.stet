@@ -38,6 +38,13 @@ spec fn Merge.belongs_at(self, value: T, at: Int, placed: Int, order: Order<T>) 
     and (placed == @batch.size or order.at_most(value, @batch[placed]))
 }
 
+// The output weighs no more than the samples that were passed, and 3 for each value that was
+// placed.
+spec fn Merge.has_weighed(self, out: [Sample<T>], at: Int, placed: Int) -> Bool {
+  0 <= at <= @samples.size
+    and is_no_heavier(out, @ceiling(at) + placed, @samples[..at], @ceiling(at), 3 * placed)
+}
+
 // The output is right for the first `at` samples and the first `placed` values of the batch.
 spec fn Merge.has_reached(self, out: [Sample<T>], at: Int, placed: Int, order: Order<T>) -> Bool {
   opaque
@@ -46,6 +53,7 @@ spec fn Merge.has_reached(self, out: [Sample<T>], at: Int, placed: Int, order: O
     return false
   }
 
+  if @starts_ranked() and not @has_weighed(out, at, placed) { return false }
   if out.size == 0 { return true }
   last = out[out.size - 1]
   (if @starts_ranked() {
@@ -70,11 +78,16 @@ proof fn placing_a_value<T: Owned + Copy>(
   require at == merge.samples.size
     or not order.at_most(merge.samples[at].value, merge.batch[placed])
   require identical(new.value, merge.batch[placed]), new.min_rank == merge.floor(at) + placed + 1
+  require new.band == 0
   require if merge.starts_ranked() { new.max_rank == merge.ceiling(at) + placed }
   claim merge.has_reached(out + [new], at, placed + 1, order)
 
   // The gap that the value goes into is no wider than before.
-  if merge.starts_ranked() { pushing_keeps_ranks(out, new, merge.widest_gap) }
+  if merge.starts_ranked() {
+    pushing_keeps_ranks(out, new, merge.widest_gap)
+    weighing_a_new_sample(out, new, merge.samples[..at], merge.ceiling(at), 3 * placed)
+  }
+
   if merge.starts_true(order) {
     order.counts_at_position(merge.batch, new.value, placed)
     order.counts_at_position(merge.batch, new.value, placed + 1)
@@ -103,12 +116,16 @@ proof fn passing_a_sample<T: Owned + Copy>(
 ) {
   require merge.has_reached(out, at, placed, order), at < merge.samples.size
   require placed == merge.batch.size or order.at_most(merge.samples[at].value, merge.batch[placed])
-  require identical(moved.value, merge.samples[at].value)
+  require identical(moved.value, merge.samples[at].value), moved.band == merge.samples[at].band
   require moved.min_rank == merge.floor(at + 1) + placed,
     moved.max_rank == merge.ceiling(at) + placed
   claim merge.has_reached(out + [moved], at + 1, placed, order)
 
-  if merge.starts_ranked() { pushing_keeps_ranks(out, moved, merge.widest_gap) }
+  if merge.starts_ranked() {
+    pushing_keeps_ranks(out, moved, merge.widest_gap)
+    weighing_a_moved_sample(out, moved, merge.samples, at, merge.ceiling(at + 1), 3 * placed)
+  }
+
   if merge.starts_true(order) {
     prove merge.belongs_at(moved.value, at + 1, placed, order)
     order.counts_at_position(merge.batch, moved.value, placed)
