@@ -1,9 +1,10 @@
 // What a sample's band says about its age, and why that bounds the number of samples. Nothing in
 // this module is compiled.
 
-part proofs/weighing
+part proofs/counting, proofs/weighing
 
-import ./samples { Sample, starts_well }
+import ./compression { is_compact }
+import ./samples { Sample, is_ranked, starts_well }
 
 // No sample gets this old, since the count is at most 2^56.
 pub const band_limit = 60
@@ -180,4 +181,19 @@ pub spec fn are_light<T: Owned>(
   every band in 0..band_limit {
     weight(samples, ceiling, band) <= 3 * batch_size * span(band, batches)
   }
+}
+
+// These are all the facts that the bound on the number of samples needs.
+pub spec fn are_few<T: Owned>(
+  samples: [Sample<T>],
+  count: Int,
+  batches: Int,
+  batch_size: Int,
+  widest_gap: Int,
+) -> Bool {
+  batch_size >= 2
+    and is_ranked(samples, count, widest_gap)
+    and is_compact(samples, widest_gap)
+    and have_room(samples, batches, widest_gap)
+    and are_light(samples, count + 1, batches, batch_size)
 }

@@ -6,7 +6,7 @@ pub module
 part proofs/batches, proofs/rising
 
 import ./bands {
-  a_batch_keeps_them_light, aging_keeps_room, are_light, dropping_keeps_them_light, have_room,
+  a_batch_keeps_them_light, aging_keeps_room, are_few, samples_are_few, dropping_keeps_them_light,
   newcomers_have_room, survivors_have_room,
 }
 import ./compression { compressed, promote, survivors_stay_true }
@@ -183,7 +183,23 @@ fn tolerance_of(error: RankError, count: Size) -> Int {
 }
 
 // Returns how many values the summary holds, which is what its memory depends on.
-pub fn Summary.retained(self) -> Int { @samples.size + @pending.size }
+pub fn Summary.retained(self) -> Int {
+  claim result == @samples.size + @pending.size
+  claim result < memory_limit(@error, @stream().size)
+
+  spec sampled = @sampled.values.size
+  spec batch_size = values_per_rank(@error)
+  proof samples_are_few(
+    @samples,
+    sampled,
+    sampled / batch_size,
+    batch_size,
+    allowed_error(@error, sampled),
+  )
+  prove allowed_error(@error, sampled) <= allowed_error(@error, @count)
+  prove allowed_error(@error, sampled).bit_width() <= allowed_error(@error, @count).bit_width()
+  @samples.size + @pending.size
+}
 
 // Returns the value that a fraction of the stream is at or below, or none if the stream is empty.
 // Each call takes a pass over the summary, so use `quantiles` to ask for many.
@@ -337,6 +353,12 @@ pub spec fn values_per_rank(error: RankError) -> Int {
   claim result >= 2
 
   Int(1_000_000_000).ceil_div(error.units)
+}
+
+// A summary holds fewer values than this. `bit_width` is the base-2 logarithm, rounded down,
+// plus 1.
+pub spec fn memory_limit(error: RankError, count: Size) -> Int {
+  values_per_rank(error) * (6 * allowed_error(error, count).bit_width() + 7)
 }
 
 // An answer is off by at most half of a gap between samples, so this is the widest that one can be.

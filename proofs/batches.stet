@@ -5,8 +5,7 @@ part of quantiles
 // The facts that limit how many samples there are, when they stand for this many values.
 spec fn can_stay_few<T: Owned>(samples: [Sample<T>], error: RankError, count: Int) -> Bool {
   batch_size = values_per_rank(error)
-  have_room(samples, count / batch_size, gap_limit(error, count))
-    and are_light(samples, count + 1, count / batch_size, batch_size)
+  are_few(samples, count, count / batch_size, batch_size, gap_limit(error, count))
 }
 
 proof fn a_batch_widens_gaps(error: RankError, before: Int) {
