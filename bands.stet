@@ -1,7 +1,7 @@
 // What a sample's band says about its age, and why that bounds the number of samples. Nothing in
 // this module is compiled.
 
-part proofs/counting, proofs/weighing
+part proofs/aging, proofs/counting, proofs/weighing
 
 import ./compression { is_compact }
 import ./samples { Sample, is_ranked, starts_well }
@@ -45,89 +45,12 @@ pub spec fn have_aged<T: Owned>(
   }
 }
 
-// A band and the younger ones gain the new batch, and lose that band's batches if they move up.
-proof fn span_after_a_batch(band: Int, batch_number: Size) {
-  require 0 <= band < band_limit, batch_number > 0
-  claim span(band, batch_number)
-      == 1 + span(
-        if band <= batch_number.trailing_zeros() { band - 1 } else { band },
-        batch_number - 1,
-      ) by {
-    prove (band <= batch_number.trailing_zeros()) == (batch_number % (1 << band) == 0)
-    cases band
-  }
-}
-
-proof fn spans_grow(band: Int, batches: Size) {
-  require 0 <= band < band_limit
-  claim 0 <= span(band - 1, batches) < span(band, batches) <= 3 * span(band - 1, batches) + 1 by {
-    cases band
-  }
-}
-
-proof fn room_after_a_batch(band: Int, batch_number: Size) {
-  require 0 <= band < band_limit, batch_number > 0
-  claim 0 <= promoted(band, batch_number) < band_limit
-  claim room(promoted(band, batch_number), batch_number) <= room(band, batch_number - 1) + 2
-
-  span_after_a_batch(band, batch_number)
-  if band > 0 {
-    span_after_a_batch(band - 1, batch_number)
-    spans_grow(band - 1, batch_number - 1)
-  }
-}
-
-pub proof fn aging_keeps_room<T: Owned>(
-  before: [Sample<T>],
-  after: [Sample<T>],
-  batch_number: Size,
-  widest_gap: Int,
-) {
-  require batch_number > 0, have_aged(before, after, batch_number)
-  require have_room(before, batch_number - 1, widest_gap)
-  claim have_room(after, batch_number, widest_gap + 2)
-
-  prove every i in 0..after.size {
-    0 <= after[i].band < band_limit
-      and room(after[i].band, batch_number) <= room(before[i].band, batch_number - 1) + 2
-  } by {
-    room_after_a_batch(before[i].band, batch_number)
-  }
-}
-
 // A sample is new and fits in a gap, or else it has the band and the spread of an earlier one.
 pub spec fn comes_from<T: Owned>(sample: Sample<T>, before: [Sample<T>], widest_gap: Int) -> Bool {
   spread = sample.max_rank - sample.min_rank
   (sample.band == 0 and spread < widest_gap) or any other in before {
     other.band == sample.band and other.max_rank - other.min_rank == spread
   }
-}
-
-// After a batch has been merged and compressed, there's room in any gap that's two ranks wider.
-pub proof fn newcomers_have_room<T: Owned>(
-  before: [Sample<T>],
-  after: [Sample<T>],
-  batches: Int,
-  old_gap: Int,
-  new_gap: Int,
-) {
-  require have_room(before, batches, old_gap + 2), new_gap >= old_gap + 2
-  require every sample in after { comes_from(sample, before, old_gap) }
-  claim have_room(after, batches, new_gap)
-}
-
-pub proof fn survivors_have_room<T: Owned>(
-  before: [Sample<T>],
-  after: [Sample<T>],
-  batches: Int,
-  widest_gap: Int,
-) {
-  require have_room(before, batches, widest_gap)
-  require every sample in after {
-    any other in before { identical(other, sample) }
-  }
-
-  claim have_room(after, batches, widest_gap)
 }
 
 // Where the gap after these samples starts.
@@ -172,19 +95,19 @@ pub spec fn is_no_heavier<T: Owned>(
 // Young samples only stand for young values, so they weigh no more than their batches did when new.
 pub spec fn are_light<T: Owned>(
   samples: [Sample<T>],
-  ceiling: Int,
+  count: Int,
   batches: Int,
   batch_size: Int,
 ) -> Bool {
   opaque
 
   every band in 0..band_limit {
-    weight(samples, ceiling, band) <= 3 * batch_size * span(band, batches)
+    weight(samples, count + 1, band) <= 3 * batch_size * span(band, batches)
   }
 }
 
 // These are all the facts that the bound on the number of samples needs.
-pub spec fn are_few<T: Owned>(
+pub spec fn are_well_kept<T: Owned>(
   samples: [Sample<T>],
   count: Int,
   batches: Int,
@@ -195,5 +118,5 @@ pub spec fn are_few<T: Owned>(
     and is_ranked(samples, count, widest_gap)
     and is_compact(samples, widest_gap)
     and have_room(samples, batches, widest_gap)
-    and are_light(samples, count + 1, batches, batch_size)
+    and are_light(samples, count, batches, batch_size)
 }

@@ -6,8 +6,8 @@ pub module
 part proofs/batches, proofs/rising
 
 import ./bands {
-  a_batch_keeps_them_light, aging_keeps_room, are_few, samples_are_few, dropping_keeps_them_light,
-  newcomers_have_room, survivors_have_room,
+  a_batch_stays_light, aging_keeps_room, are_well_kept, newcomers_have_room, samples_are_few,
+  survivors_have_room, survivors_stay_light,
 }
 import ./compression { compressed, promote, survivors_stay_true }
 import ./order { History, Order, appears_in }
@@ -65,6 +65,8 @@ pub type Summary<T: Owned + Copy> {
   claim is_ranked(@samples, @sampled.values.size, gap_limit(@error, @sampled.values.size))
   claim @order.can_compare(@sampled.values) and @order.can_compare(@pending)
   claim if @order.is_consistent() { describes(@samples, @sampled.values, @order) }
+
+  // The bound on memory follows from these.
   claim @pending.size < values_per_rank(@error)
   claim @sampled.values.size % values_per_rank(@error) == 0
   claim can_stay_few(@samples, @error, @sampled.values.size)
@@ -132,25 +134,28 @@ fn Summary.finish_batch(edit self, take value: T, batch_size: Int) {
   batch_number = @count / batch_size
   widest_gap = 2 * tolerance_of(@error, @count) + 1
 
-  spec arrived = @pending
   sampled = @sampled
-  spec old_gap = gap_limit(@error, sampled.values.size)
-  proof a_batch_widens_gaps(@error, sampled.values.size)
+  spec arrived = @pending
+  spec old_count = sampled.values.size
+  spec old_gap = gap_limit(@error, old_count)
+  proof a_batch_widens_gaps(@error, old_count)
   @sampled = proof_only(History { values: @sampled.values + @pending })
-  @order.sort(edit @pending)
+
   promote(edit @samples, batch_number)
-  proof survivors_stay_true(old @samples, @samples, sampled.values, @order)
-  proof aging_keeps_room(old @samples, @samples, batch_number, old_gap)
-  prove is_ranked(@samples, sampled.values.size, old_gap)
   spec aged = @samples
+  proof survivors_stay_true(old @samples, aged, sampled.values, @order)
+  proof aging_keeps_room(old @samples, aged, batch_number, old_gap)
+  prove is_ranked(aged, old_count, old_gap)
+
+  @order.sort(edit @pending)
   samples = merged(replace(edit @samples, []), @pending, @order, sampled, proof_only(old_gap))
   proof reordering_keeps_truth(samples, sampled.values, @pending, arrived, @order)
   proof newcomers_have_room(aged, samples, batch_number, old_gap, widest_gap)
-  proof a_batch_keeps_them_light(
+  proof a_batch_stays_light(
     old @samples,
     aged,
     samples,
-    sampled.values.size + 1,
+    old_count,
     batch_number,
     batch_size,
     old_gap,
@@ -162,10 +167,10 @@ fn Summary.finish_batch(edit self, take value: T, batch_size: Int) {
   spec uncompressed = samples
   @samples = compressed(samples, widest_gap)
 
-  // Dropping some leaves the rest true.
+  // Dropping some leaves the rest true, and keeps what the bound on memory needs.
   proof survivors_stay_true(uncompressed, @samples, @sampled.values, @order)
   proof survivors_have_room(uncompressed, @samples, batch_number, widest_gap)
-  proof dropping_keeps_them_light(uncompressed, @samples, @count + 1, batch_number, batch_size)
+  proof survivors_stay_light(uncompressed, @samples, @count, batch_number, batch_size)
   @pending.clear()
 }
 
@@ -187,17 +192,7 @@ pub fn Summary.retained(self) -> Int {
   claim result == @samples.size + @pending.size
   claim result < memory_limit(@error, @stream().size)
 
-  spec sampled = @sampled.values.size
-  spec batch_size = values_per_rank(@error)
-  proof samples_are_few(
-    @samples,
-    sampled,
-    sampled / batch_size,
-    batch_size,
-    allowed_error(@error, sampled),
-  )
-  prove allowed_error(@error, sampled) <= allowed_error(@error, @count)
-  prove allowed_error(@error, sampled).bit_width() <= allowed_error(@error, @count).bit_width()
+  proof @holds_few_samples()
   @samples.size + @pending.size
 }
 

@@ -5,7 +5,7 @@ part of quantiles
 // The facts that limit how many samples there are, when they stand for this many values.
 spec fn can_stay_few<T: Owned>(samples: [Sample<T>], error: RankError, count: Int) -> Bool {
   batch_size = values_per_rank(error)
-  are_few(samples, count, count / batch_size, batch_size, gap_limit(error, count))
+  are_well_kept(samples, count, count / batch_size, batch_size, gap_limit(error, count))
 }
 
 proof fn a_batch_widens_gaps(error: RankError, before: Int) {
@@ -16,4 +16,18 @@ proof fn a_batch_widens_gaps(error: RankError, before: Int) {
 
   claim after % batch_size == 0 and after / batch_size == before / batch_size + 1
   claim gap_limit(error, after) >= gap_limit(error, before) + 2
+}
+
+proof fn Summary.holds_few_samples(self) {
+  spec batch_size = values_per_rank(@error)
+  spec allowed = allowed_error(@error, @count)
+
+  claim @samples.size <= 6 * batch_size * (allowed.bit_width() + 1)
+
+  // The pending values can only have raised the error that's allowed.
+  sampled = @sampled.values.size
+  allowed_before = allowed_error(@error, sampled)
+  samples_are_few(@samples, sampled, sampled / batch_size, batch_size, allowed_before)
+  prove allowed_before <= allowed
+  prove allowed_before.bit_width() <= allowed.bit_width()
 }

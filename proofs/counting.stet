@@ -91,7 +91,7 @@ proof fn a_band_is_small<T: Owned>(
   widest_gap: Int,
   band: Int,
 ) {
-  require are_few(samples, count, batches, batch_size, widest_gap), 0 <= band < band_limit
+  require are_well_kept(samples, count, batches, batch_size, widest_gap), 0 <= band < band_limit
   claim samples.count(sample => sample.band == band) <= 6 * batch_size
 
   spans_grow(band, batches)
@@ -113,7 +113,7 @@ proof fn young_bands_are_small<T: Owned>(
   widest_gap: Int,
   bands: Int,
 ) {
-  require are_few(samples, count, batches, batch_size, widest_gap), 0 <= bands <= band_limit
+  require are_well_kept(samples, count, batches, batch_size, widest_gap), 0 <= bands <= band_limit
   claim samples.count(sample => sample.band < bands) <= 6 * batch_size * bands
   decreases bands
 
@@ -142,7 +142,7 @@ pub proof fn samples_are_few<T: Owned>(
   batch_size: Int,
   allowed: Size,
 ) {
-  require are_few(samples, count, batches, batch_size, 2 * allowed + 1)
+  require are_well_kept(samples, count, batches, batch_size, 2 * allowed + 1)
   claim samples.size <= 6 * batch_size * (allowed.bit_width() + 1)
 
   bands = allowed.bit_width() + 1

@@ -46,42 +46,42 @@ proof fn no_weight_below_zero<T: Owned>(samples: [Sample<T>], ceiling: Int) {
 }
 
 // Promoting the samples makes just enough allowance for the batch that's then merged in.
-pub proof fn a_batch_keeps_them_light<T: Owned>(
+pub proof fn a_batch_stays_light<T: Owned>(
   before: [Sample<T>],
   aged: [Sample<T>],
   after: [Sample<T>],
-  ceiling: Int,
+  count: Int,
   batch_number: Size,
   batch_size: Int,
   old_gap: Int,
 ) {
   require batch_number > 0, have_aged(before, aged, batch_number)
   require have_room(before, batch_number - 1, old_gap)
-  require are_light(before, ceiling, batch_number - 1, batch_size)
-  require is_no_heavier(after, ceiling + batch_size, aged, ceiling, 3 * batch_size)
-  claim are_light(after, ceiling + batch_size, batch_number, batch_size)
+  require are_light(before, count, batch_number - 1, batch_size)
+  require is_no_heavier(after, count + batch_size + 1, aged, count + 1, 3 * batch_size)
+  claim are_light(after, count + batch_size, batch_number, batch_size)
 
-  no_weight_below_zero(before, ceiling)
+  no_weight_below_zero(before, count + 1)
   prove every band in 0..band_limit {
-    weight(aged, ceiling, band) + 3 * batch_size <= 3 * batch_size * span(band, batch_number)
+    weight(aged, count + 1, band) + 3 * batch_size <= 3 * batch_size * span(band, batch_number)
   } by {
     was = if band <= batch_number.trailing_zeros() { band - 1 } else { band }
-    same_weight(aged, band, before, was, ceiling)
+    same_weight(aged, band, before, was, count + 1)
     span_after_a_batch(band, batch_number)
-    prove weight(before, ceiling, was) <= 3 * batch_size * span(was, batch_number - 1)
+    prove weight(before, count + 1, was) <= 3 * batch_size * span(was, batch_number - 1)
   }
 }
 
-pub proof fn dropping_keeps_them_light<T: Owned>(
+pub proof fn survivors_stay_light<T: Owned>(
   before: [Sample<T>],
   after: [Sample<T>],
-  ceiling: Int,
+  count: Int,
   batches: Int,
   batch_size: Int,
 ) {
-  require are_light(before, ceiling, batches, batch_size),
-    is_no_heavier(after, ceiling, before, ceiling, 0)
-  claim are_light(after, ceiling, batches, batch_size)
+  require are_light(before, count, batches, batch_size),
+    is_no_heavier(after, count + 1, before, count + 1, 0)
+  claim are_light(after, count, batches, batch_size)
 }
 
 // A new sample has one rank below it and one above.

@@ -1,0 +1,80 @@
+// Why a sample's room grows with its band.
+
+part of bands
+
+// A band and the younger ones gain the new batch, and lose that band's batches if they move up.
+proof fn span_after_a_batch(band: Int, batch_number: Size) {
+  require 0 <= band < band_limit, batch_number > 0
+  claim span(band, batch_number)
+      == 1 + span(
+        if band <= batch_number.trailing_zeros() { band - 1 } else { band },
+        batch_number - 1,
+      ) by {
+    prove (band <= batch_number.trailing_zeros()) == (batch_number % (1 << band) == 0)
+    cases band
+  }
+}
+
+proof fn spans_grow(band: Int, batches: Size) {
+  require 0 <= band < band_limit
+  claim 0 <= span(band - 1, batches) < span(band, batches) <= 3 * span(band - 1, batches) + 1 by {
+    cases band
+  }
+}
+
+proof fn room_after_a_batch(band: Int, batch_number: Size) {
+  require 0 <= band < band_limit, batch_number > 0
+  claim 0 <= promoted(band, batch_number) < band_limit
+  claim room(promoted(band, batch_number), batch_number) <= room(band, batch_number - 1) + 2
+
+  span_after_a_batch(band, batch_number)
+  if band > 0 {
+    span_after_a_batch(band - 1, batch_number)
+    spans_grow(band - 1, batch_number - 1)
+  }
+}
+
+pub proof fn aging_keeps_room<T: Owned>(
+  before: [Sample<T>],
+  after: [Sample<T>],
+  batch_number: Size,
+  widest_gap: Int,
+) {
+  require batch_number > 0, have_aged(before, after, batch_number)
+  require have_room(before, batch_number - 1, widest_gap)
+  claim have_room(after, batch_number, widest_gap + 2)
+
+  prove every i in 0..after.size {
+    0 <= after[i].band < band_limit
+      and room(after[i].band, batch_number) <= room(before[i].band, batch_number - 1) + 2
+  } by {
+    room_after_a_batch(before[i].band, batch_number)
+  }
+}
+
+// After a batch has been merged and compressed, there's room in any gap that's two ranks wider.
+pub proof fn newcomers_have_room<T: Owned>(
+  before: [Sample<T>],
+  after: [Sample<T>],
+  batches: Int,
+  old_gap: Int,
+  new_gap: Int,
+) {
+  require have_room(before, batches, old_gap + 2), new_gap >= old_gap + 2
+  require every sample in after { comes_from(sample, before, old_gap) }
+  claim have_room(after, batches, new_gap)
+}
+
+pub proof fn survivors_have_room<T: Owned>(
+  before: [Sample<T>],
+  after: [Sample<T>],
+  batches: Int,
+  widest_gap: Int,
+) {
+  require have_room(before, batches, widest_gap)
+  require every sample in after {
+    any other in before { identical(other, sample) }
+  }
+
+  claim have_room(after, batches, widest_gap)
+}
