@@ -33,8 +33,9 @@ fn is_listed(pairs: [(Int, Int)], a: Int, b: Int) -> Bool { pairs.has((a, b)) }
 fn use<T: Owned + Copy>(take summary: Summary<T>, value: T, questions: Questions) {
   require summary.count < Size.largest()
 
-  // Unlike the `must` line, this covers std's code and each `else never` too.
+  // Unlike the `must` line, these cover the calls of std too.
   claim never panics
+  claim terminates
 
   Questions { low, high, parts } = questions
   summary.add(value)

@@ -257,6 +257,7 @@ pub fn Summary.max(self) -> T? {
 // Returns roughly how many values are strictly below this one, which needn't be in the stream.
 pub fn Summary.rank(self, value: T) -> Int fails Incomparable {
   claim fails == not @order.at_most(value, value)
+  claim if succeeds { 0 <= result <= @stream().size }
   claim if succeeds and @order.is_consistent() {
     (result - @order.count_below(@stream(), value)).abs() <= allowed_error(@error, @stream().size)
   }

@@ -124,6 +124,7 @@ pub fn estimate_below<T: Owned + Copy>(
     and is_ranked(samples, seen.values.size, 2 * allowed + 1)
     and describes(samples, seen.values, order)
 
+  claim if is_ranked(samples, seen.values.size, 2 * allowed + 1) { 0 <= result <= seen.values.size }
   claim if is_true {
     (result - order.count_below(seen.values, value)).abs() <= allowed
   }
