@@ -52,6 +52,14 @@ test "an error or a fraction that's out of range is refused where it's made" {
   expect RankError.near(0.01) == 0.01
 }
 
+test "a float is rounded to the nearest nine places" {
+  expect Fraction.near(1.0 / 3.0) == 0.333333333 and RankError.near(1.0 / 3.0) == 0.333333333
+  expect Fraction.near(2.0 / 3.0) == 0.666666667 and RankError.near(2.0 / 3.0) == 0.666666667
+  expect Fraction.near(-4e-10) == 0 and Fraction.near(1.0 + 4e-10) == 1
+  expect RankError.near(6e-10) == 0.000000001 and RankError.near(1.0 - 4e-10) is none
+  expect Fraction.near(each(F64.infinity(), -F64.infinity(), 1e300)) is none
+}
+
 test "a NaN is refused and changes nothing, while infinities are ordinary values" {
   var summary = summary_of(0.25, [2.0, F64.infinity(), -F64.infinity()])
   expect summary.add(F64.nan()) fails Incomparable {}
