@@ -63,3 +63,14 @@ Rectangle { width: 2, height: 3 }
 medium
 7
 END
+
+# Each example in the README is a program too.
+examples=$(grep -c '^```stet$' "$package/README.md")
+for number in $(seq "$examples"); do
+  awk -v wanted="$number" '
+    /^```/ { inside = $0 == "```stet" && ++seen == wanted; next }
+    inside
+  ' "$package/README.md" > src/main.stet
+  stet prove --thorough
+  stet run
+done
