@@ -44,12 +44,7 @@ pub fn compressed<T: Owned>(take samples: List<Sample<T>>, widest_gap: Int) -> L
       any other in all { identical(other, sample) }
     }
 
-    invariant if at == 0 {
-      kept.size == 0
-    } else {
-      kept.size > 0 and identical(kept[kept.size - 1], all[at - 1])
-    }
-
+    // Nothing that's kept so far could be dropped.
     invariant if was_ranked { is_compact(kept, widest_gap) }
     invariant if was_ranked { stands_for(kept, all, at) }
 
@@ -70,7 +65,6 @@ pub fn compressed<T: Owned>(take samples: List<Sample<T>>, widest_gap: Int) -> L
 
       decreases kept.size
 
-      proof a_prefix_is_compact(kept, start, widest_gap)
       proof if was_ranked {
         weighing_a_dropped_run(
           kept,
@@ -85,7 +79,6 @@ pub fn compressed<T: Owned>(take samples: List<Sample<T>>, widest_gap: Int) -> L
       kept.truncate(start)
     }
 
-    proof if was_ranked { pushing_keeps_compact(kept, next, widest_gap) }
     kept.push(next)
   }
 
@@ -156,17 +149,6 @@ spec fn ceiling_at<T: Owned>(samples: [Sample<T>], at: Int) -> Int {
 spec fn stands_for<T: Owned>(kept: [Sample<T>], all: [Sample<T>], done: Int) -> Bool {
   0 <= done <= all.size
     and is_no_heavier(kept, ceiling_at(all, done), all[..done], ceiling_at(all, done), 0)
-}
-
-proof fn a_prefix_is_compact<T: Owned>(kept: [Sample<T>], size: Int, widest_gap: Int) {
-  require 0 <= size <= kept.size
-  claim if is_compact(kept, widest_gap) { is_compact(kept[..size], widest_gap) }
-}
-
-proof fn pushing_keeps_compact<T: Owned>(kept: [Sample<T>], next: Sample<T>, widest_gap: Int) {
-  require is_compact(kept, widest_gap), last_has_to_stay(kept, next, widest_gap)
-  require kept.size == 0 or kept[kept.size - 1].max_rank < next.max_rank
-  claim is_compact(kept + [next], widest_gap)
 }
 
 // Whether a list is true depends only on its samples' values and bounds. So it's still true after

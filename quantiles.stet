@@ -145,7 +145,6 @@ fn Summary.finish_batch(edit self, take value: T, batch_size: Int) {
   spec aged = @samples
   proof survivors_stay_true(old @samples, aged, sampled.values, @order)
   proof aging_keeps_room(old @samples, aged, batch_number, old_gap)
-  prove is_ranked(aged, old_count, old_gap)
 
   @order.sort(edit @pending)
   samples = merged(replace(edit @samples, []), @pending, @order, sampled, proof_only(old_gap))

@@ -80,7 +80,6 @@ internal fn merged<T: Owned + Copy>(
   for index in placed..batch.size {
     // It stays right past the last sample too.
     invariant merge.has_reached(out, merge.samples.size, index, order)
-    invariant every made in out { comes_from(made, merge.samples, widest_gap) }
 
     new = Sample { value: batch[index], min_rank: passed + index + 1, max_rank: passed + index + 1 }
     proof placing_a_value(merge, out, merge.samples.size, index, new, order)

@@ -10,16 +10,14 @@ proof fn span_after_a_batch(band: Int, batch_number: Size) {
         if band <= batch_number.trailing_zeros() { band - 1 } else { band },
         batch_number - 1,
       ) by {
+    // A band moves up at each multiple of 2^band.
     prove (band <= batch_number.trailing_zeros()) == (batch_number % (1 << band) == 0)
-    cases band
   }
 }
 
 proof fn spans_grow(band: Int, batches: Size) {
   require 0 <= band < band_limit
-  claim 0 <= span(band - 1, batches) < span(band, batches) <= 3 * span(band - 1, batches) + 1 by {
-    cases band
-  }
+  claim 0 <= span(band - 1, batches) < span(band, batches) <= 3 * span(band - 1, batches) + 1
 }
 
 proof fn room_after_a_batch(band: Int, batch_number: Size) {
@@ -28,10 +26,6 @@ proof fn room_after_a_batch(band: Int, batch_number: Size) {
   claim room(promoted(band, batch_number), batch_number) <= room(band, batch_number - 1) + 2
 
   span_after_a_batch(band, batch_number)
-  if band > 0 {
-    span_after_a_batch(band - 1, batch_number)
-    spans_grow(band - 1, batch_number - 1)
-  }
 }
 
 pub proof fn aging_keeps_room<T: Owned>(

@@ -28,6 +28,4 @@ proof fn Summary.holds_few_samples(self) {
   sampled = @sampled.values.size
   allowed_before = allowed_error(@error, sampled)
   samples_are_few(@samples, sampled, sampled / batch_size, batch_size, allowed_before)
-  prove allowed_before <= allowed
-  prove allowed_before.bit_width() <= allowed.bit_width()
 }

@@ -68,16 +68,11 @@ proof fn samples_need_weight<T: Owned>(
   if end > 0 {
     next = samples[end - 1]
     samples_need_weight(samples, end - 1, next.max_rank, band, room, widest_gap)
-    prove identical(samples[..end], samples[..end - 1] + [next])
-    weight_after_a_push(samples[..end - 1], next, ceiling, band)
-    prove samples[..end].count(sample => sample.band == band)
-      == samples[..end - 1].count(sample => sample.band == band) + Int(next.band == band)
 
-    // If this sample is the neighbor that the last one was waiting for, there's weight between
-    // them.
     last = last_as_old(samples, end - 1, band)
     previous = last_as_old(samples, last, band)
     if next.band >= band and previous >= 0 and samples[last].band == band {
+      // This is the neighbor that the last one was waiting for, and it's far from the other one.
       prove next.max_rank - samples[previous].min_rank > widest_gap
     }
   }
@@ -98,10 +93,13 @@ proof fn a_band_is_small<T: Owned>(
   space = room(band, batches)
   members = samples.count(sample => sample.band == band)
   samples_need_weight(samples, samples.size, count + 1, band, space, widest_gap)
-  prove identical(samples[..samples.size], samples)
+
+  // All but three of the members need their room in weight, and there's only so much of that.
   prove (members - 3) * space <= weight(samples, count + 1, band)
   prove weight(samples, count + 1, band) <= 3 * batch_size * span(band, batches)
-  prove 2 * (members - 3) * space <= 9 * batch_size * space
+
+  // That's at most 4.5 batches for each unit of room. A batch is at least 2, which covers the
+  // three.
   prove 2 * (members - 3) <= 9 * batch_size
 }
 
@@ -120,19 +118,7 @@ proof fn young_bands_are_small<T: Owned>(
   if bands > 0 {
     young_bands_are_small(samples, count, batches, batch_size, widest_gap, bands - 1)
     a_band_is_small(samples, count, batches, batch_size, widest_gap, bands - 1)
-    counts_by_band(samples, bands - 1)
   }
-}
-
-proof fn counts_by_band<T: Owned>(samples: [Sample<T>], band: Int) {
-  claim samples.count(sample => sample.band < band + 1)
-    == samples.count(sample => sample.band < band) + samples.count(sample => sample.band == band)
-}
-
-// A sample's room doubles with each band, and has to fit in a gap.
-proof fn bands_are_few(band: Int, batches: Size, allowed: Size) {
-  require 0 <= band < band_limit, room(band, batches) < 2 * allowed + 1
-  claim band <= allowed.bit_width() < band_limit by { cases band }
 }
 
 pub proof fn samples_are_few<T: Owned>(
@@ -146,10 +132,8 @@ pub proof fn samples_are_few<T: Owned>(
   claim samples.size <= 6 * batch_size * (allowed.bit_width() + 1)
 
   bands = allowed.bit_width() + 1
-  prove every sample in samples { sample.band < bands } by {
-    bands_are_few(sample.band, batches, allowed)
-  }
 
-  prove samples.count(sample => sample.band < bands) == samples.size
+  // A sample's room doubles with each band, and has to fit in a gap.
+  prove every sample in samples { sample.band < bands }
   young_bands_are_small(samples, count, batches, batch_size, 2 * allowed + 1, bands)
 }

@@ -122,12 +122,10 @@ proof fn passing_a_sample<T: Owned + Copy>(
   claim merge.has_reached(out + [moved], at + 1, placed, order)
 
   if merge.starts_ranked() {
-    pushing_keeps_ranks(out, moved, merge.widest_gap)
     weighing_a_moved_sample(out, moved, merge.samples, at, merge.ceiling(at + 1), 3 * placed)
   }
 
   if merge.starts_true(order) {
-    prove merge.belongs_at(moved.value, at + 1, placed, order)
     order.counts_at_position(merge.batch, moved.value, placed)
     order.counts_add_up(merge.seen, merge.batch, moved.value)
     pushing_keeps_truth(out, moved, merge.seen + merge.batch, merge.widest_gap, order)
@@ -175,9 +173,5 @@ pub proof fn reordering_keeps_truth<T: Owned + Copy>(
   // A sample's truth is a matter of counts, which don't depend on the order of arrival.
   prove every sample in samples {
     is_true_of(sample, seen + sorted, order) == is_true_of(sample, seen + arrived, order)
-  } by {
-    order.counts_ignore_arrival(sorted, arrived, sample.value)
-    order.counts_add_up(seen, sorted, sample.value)
-    order.counts_add_up(seen, arrived, sample.value)
   }
 }

@@ -2,17 +2,6 @@
 
 part of bands
 
-proof fn weight_after_a_push<T: Owned>(out: [Sample<T>], next: Sample<T>, ceiling: Int, band: Int) {
-  spec above = if has_older(out, band) { ceiling - next.max_rank } else { 0 }
-
-  claim has_older(out + [next], band) == (has_older(out, band) or next.band > band)
-  claim weight(out + [next], ceiling, band)
-    == weight(out, next.max_rank, band)
-      + if next.band <= band { 2 * (next.min_rank - floor_of(out)) + above } else { 0 }
-
-  prove identical((out + [next])[..out.size], out)
-}
-
 // Weight depends only on the bounds, and on which samples count as young.
 proof fn same_weight<T: Owned>(
   a: [Sample<T>],
@@ -68,7 +57,6 @@ pub proof fn a_batch_stays_light<T: Owned>(
     was = if band <= batch_number.trailing_zeros() { band - 1 } else { band }
     same_weight(aged, band, before, was, count + 1)
     span_after_a_batch(band, batch_number)
-    prove weight(before, count + 1, was) <= 3 * batch_size * span(was, batch_number - 1)
   }
 }
 
@@ -95,13 +83,6 @@ pub proof fn weighing_a_new_sample<T: Owned>(
   require is_no_heavier(out, new.max_rank, before, ceiling, extra)
   require new.band == 0, new.min_rank == floor_of(out) + 1
   claim is_no_heavier(out + [new], new.max_rank + 1, before, ceiling, extra + 3)
-
-  prove every band in 0..band_limit {
-    has_older(out + [new], band) == has_older(out, band)
-      and weight(out + [new], new.max_rank + 1, band) <= weight(out, new.max_rank, band) + 3
-  } by {
-    weight_after_a_push(out, new, new.max_rank + 1, band)
-  }
 }
 
 // A sample weighs the same in both lists if it and its neighbors' bounds have moved up together.
@@ -122,16 +103,6 @@ pub proof fn weighing_a_moved_sample<T: Owned>(
   require moved.min_rank - floor_of(out) == sample.min_rank - floor_of(before[..at])
 
   claim is_no_heavier(out + [moved], ceiling + shift, before[..at + 1], ceiling, extra)
-
-  prove identical(before[..at + 1], before[..at] + [sample])
-  prove every band in 0..band_limit {
-    has_older(out + [moved], band) == has_older(before[..at + 1], band)
-      and weight(out + [moved], ceiling + shift, band)
-        <= weight(before[..at + 1], ceiling, band) + extra
-  } by {
-    weight_after_a_push(out, moved, ceiling + shift, band)
-    weight_after_a_push(before[..at], sample, ceiling, band)
-  }
 }
 
 // The samples from `start` on don't lower the weight, and if they're all young, it has their ranks.
@@ -159,8 +130,6 @@ proof fn weight_of_a_run<T: Owned>(
 
   rest = samples[..samples.size - 1]
   if start < rest.size {
-    prove identical(rest[..start], head)
-    prove if has_older(head, band) { has_older(rest, band) }
     weight_of_a_run(rest, start, samples[rest.size].max_rank, band, widest_gap)
   }
 }
@@ -190,15 +159,6 @@ pub proof fn weighing_a_dropped_run<T: Owned>(
     has_older(head + [next], band) == has_older(kept + [next], band)
       and weight(head + [next], ceiling, band) <= weight(kept + [next], ceiling, band)
   } by {
-    weight_after_a_push(head, next, ceiling, band)
-    weight_after_a_push(kept, next, ceiling, band)
     weight_of_a_run(kept, start, next.max_rank, band, widest_gap)
-    if every i in start..kept.size { kept[i].band <= band } {
-      prove has_older(kept, band) == has_older(head, band)
-      prove if has_older(head[..start - 1], band) { has_older(head, band) }
-    } else {
-      prove next.band > band and has_older(kept, band)
-      prove weight(head, next.max_rank, band) == weight(head, kept[start].max_rank, band)
-    }
   }
 }
