@@ -9,7 +9,7 @@ must only panic explicitly
 
 import ./quantiles { Fraction, PartCount, RankError, Summary }
 
-pub data Questions { low: Fraction, high: Fraction, parts: PartCount }
+pub data Questions { low: Fraction, high: Fraction, many: List<Fraction>, parts: PartCount }
 
 pub fn use_with_ints(error: RankError, value: Int, questions: Questions) {
   use(Summary<Int>.new(error), value, questions)
@@ -30,18 +30,26 @@ pub fn use_with_any_order(error: RankError, pairs: [(Int, Int)], value: Int, que
 
 fn is_listed(pairs: [(Int, Int)], a: Int, b: Int) -> Bool { pairs.has((a, b)) }
 
-fn use<T: Owned + Copy>(take summary: Summary<T>, value: T, questions: Questions) {
-  require summary.count < Size.largest()
+pub fn use_near(number: F64) {
+  claim never panics
+  claim terminates
 
+  _ = (Fraction.near(number), RankError.near(number))
+}
+
+// This is proved for any summary, and not just the empty ones above.
+fn use<T: Owned + Copy>(take summary: Summary<T>, value: T, questions: Questions) {
   // Unlike the `must` line, these cover the calls of std too.
   claim never panics
   claim terminates
 
-  Questions { low, high, parts } = questions
-  summary.add(value)
-  _ = (summary.min(), summary.max(), summary.quantile(low), summary.quantiles([low, high]))
-  _ = (summary.rank(value), summary.partition(parts), summary.tolerance(), summary.retained())
+  Questions { low, high, many, parts } = questions
+  _ = (summary.min(), summary.max(), summary.quantile(low), summary.quantiles(many))
+  _ = (summary.partition(parts), summary.tolerance(), summary.retained())
 
   // Without this, the law would only be proved for Int.
   proof summary.higher_quantile_is_never_lower(low, high)
+
+  _ = summary.rank(value) catch _ {}
+  if summary.count < Size.largest() { summary.add(value) }
 }
