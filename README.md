@@ -54,7 +54,7 @@ The error and the fractions are decimals with nine places, so literals such as `
 **Equal values share a range of ranks,** and an answer is right if any of those is close enough. A cut can't separate them, so heavy duplication makes parts uneven and can repeat a cut. Call `dedup()` on the cuts if you don't want empty parts. With distinct values, a part's size is within twice the tolerance of an equal share, rounded up or down.
 
 ## Costs
-The summary holds O(log(error × count) / error) values. For 268 million Ints and an error of 0.01, it held at most about 200 when they came sorted or scattered, and about 1,200 when they came from both ends toward the middle. Adding one took 20 to 60 ns, and 200 ns in that last order.
+The summary holds O(log(error × count) / error) values, and usually far fewer than the limit that's proved below. For 268 million Ints and an error of 0.01, it held at most about 200 when they came sorted or scattered, and about 1,200 when they came from both ends toward the middle. Adding one took 20 to 60 ns, and 200 ns in that last order.
 
 Values wait in a batch of up to 1 / error. `rank` scans that batch. The queries that return values sort a copy of it and copy the samples, so ask for many quantiles in one call.
 
@@ -62,16 +62,23 @@ Values wait in a batch of up to 1 / error. `rank` scans that batch. The queries 
 For a stream of any length and arrival order:
 - Each quantile, cut and rank is within `tolerance()` ranks of what sorting the stream would give.
 - Each value that's returned was added. The minimum, the maximum and the count are exact, and so are quantiles 0 and 1.
-- A higher quantile is never a lower value, and cuts are in order.
+- A higher quantile is never a lower value, whether you ask in two calls of `quantile` or one of `quantiles`. The cuts that `partition` returns are in order.
+- A rank is never negative, or more than the count.
 - A query returns none only if the stream is empty. `add` and `rank` refuse only a value that isn't `<=` itself, and that changes nothing.
-- No call panics, unless your comparison does or the count passes 2^56. So no index or sum of ranks goes out of range.
+- The samples and the waiting batch, which `retained()` counts, hold fewer than ⌈1 / error⌉ × (6 × b + 7) values, where b is the number of binary digits in `tolerance()`. For 268 million values and an error of 0.01, that's 13,900.
+- Every call ends, and none panics before the count passes 2^56. So no index or sum of ranks goes out of range.
 
-The proofs are checked for Int, F64 and Text in their usual order, and for Ints in any consistent order that's given as a table. The code is the same for other types and orders, but those are only tested. An order is consistent if it's transitive and can compare any two values. Nothing checks that yours is, and the answers mean little if it isn't.
-
-The count's limit is checked at run time.
+### Where the proofs stop
+- They're checked for Int, F64 and Text in their usual order, and for Ints in any order that's given as a table. The code is the same for other types and orders, but those are only tested.
+- The first three lines need a consistent order, which is one that's transitive and can compare any two values. The usual orders are proved to be. Nothing checks that yours is, and the answers mean little if it isn't.
+- A comparison of your own may panic or never end, and any call may run out of memory.
+- The count's limit is checked at run time, and `add` panics there.
+- The bound on memory counts values, and not bytes.
 
 ## What's only tested
-- **The bound on memory.** The code follows Greenwald and Khanna's rules for which samples to drop, and their paper derives the bound from those. The tests check the rules, and measure the size for ten arrival orders and against an adversary who can see the samples.
-- Rounding a float with `near`, the sizes of parts, and `retained()`.
+- That the summary holds nothing that `retained()` leaves out. One test weighs a copy of it, and streams of 8 million values run under a limit on the heap.
+- That it stays well below the proved limit, for ten arrival orders and against an adversary who can see the samples.
+- That a program which imports the package has nothing to prove, even with a comparison that can overflow or panic. test/importer.sh builds one, and the examples above.
+- Rounding a float with `near`, and the sizes of parts.
 
 The tests also compare every kind of answer with sorting the whole stream.
