@@ -60,6 +60,13 @@ test "a float is rounded to the nearest nine places" {
   expect Fraction.near(each(F64.infinity(), -F64.infinity(), 1e300)) is none
 }
 
+test "an error that's given as a float isn't exceeded" {
+  // Of ten values, this is just less than one rank.
+  error = RankError.near(0.0999999996) else panic("in range")
+  summary = summary_of(error, List.filled_by(10, i => i))
+  for value in 0..10 { expect summary.rank(value) == value }
+}
+
 test "a NaN is refused and changes nothing, while infinities are ordinary values" {
   var summary = summary_of(0.25, [2.0, F64.infinity(), -F64.infinity()])
   expect summary.add(F64.nan()) fails Incomparable {}
