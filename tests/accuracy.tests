@@ -143,3 +143,22 @@ test "an inconsistent order still gives only values from the stream" (stream: Li
     expect cuts.all(cut => stream.has(cut))
   }
 }
+
+// The claims start from a RankError, so they can't see one that's looser than the caller's float.
+fn expect_loosest_error_within(chosen: F64) {
+  if RankError.near(chosen) is some(error) {
+    expect F64(error.units) / 1e9 <= chosen < F64(error.units + 1) / 1e9
+  } else {
+    expect not (1e-9 <= chosen < 1.0)
+  }
+}
+
+test "a float becomes the loosest error that's within it" (any_float: F64, a: u32, b: u32) {
+  expect_loosest_error_within(any_float)
+
+  // Few floats are in range, so these are made to be, or to be just outside it.
+  expect_loosest_error_within(F64(min(a, b)) / F64(max(a, b)))
+  expect_loosest_error_within(F64(a) / 1e9)
+  expect_loosest_error_within(F64(a) / 1e10)
+  expect_loosest_error_within(1.0 - F64(a) / 1e10)
+}
