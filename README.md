@@ -47,7 +47,7 @@ demo/main.stet is a longer program, which tracks latency and splits a table.
 
 The calls that return values return none if the stream is empty. Queries only read the summary.
 
-The error and the fractions are decimals with nine places, so literals such as `0.99` are exact. For a float, use `RankError.near(x)` or `Fraction.near(x)`, which return none if it's out of range. A fraction is from 0 to 1, and an error is between them.
+The error and the fractions are decimals with nine places, so literals such as `0.99` are exact. For a float, use `RankError.near(x)` or `Fraction.near(x)`, which return none if it's out of range. A fraction is from 0 to 1, and an error is between them. `RankError.near` rounds down, so the error is never more than you asked for, and `Fraction.near` rounds to the nearest.
 
 **The error is in ranks, and not in values.** With an error of 0.01, "p99" may be anything from p98 to the maximum, so choose an error that's well below the tail that you care about.
 

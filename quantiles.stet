@@ -31,14 +31,15 @@ pub type PartCount = Size where it >= 1
 // The units that make up a Fraction of 1.
 const whole = 1_000_000_000
 
-// Rounds a float to nine places. Returns none if that isn't from 0 to 1.
+// Rounds a float to the nearest nine places. Returns none if that isn't from 0 to 1.
 pub fn Fraction.near(number: F64) -> Fraction? {
   Fraction.of(try Billionths.from_float(number, :half_even))
 }
 
-// Rounds a float to nine places. Returns none if that isn't between 0 and 1.
+// Rounds a float down to nine places, so that answers stay within the error that was asked for.
+// Returns none if that isn't between 0 and 1.
 pub fn RankError.near(number: F64) -> RankError? {
-  RankError.of(try Billionths.from_float(number, :half_even))
+  RankError.of(try Billionths.from_float(number, :floor))
 }
 
 // The failure for a value that has no place in the order, since it isn't at most itself.

@@ -52,11 +52,11 @@ test "an error or a fraction that's out of range is refused where it's made" {
   expect RankError.near(0.01) == 0.01
 }
 
-test "a float is rounded to the nearest nine places" {
+test "a fraction is rounded to the nearest nine places, and an error is rounded down" {
   expect Fraction.near(1.0 / 3.0) == 0.333333333 and RankError.near(1.0 / 3.0) == 0.333333333
-  expect Fraction.near(2.0 / 3.0) == 0.666666667 and RankError.near(2.0 / 3.0) == 0.666666667
+  expect Fraction.near(2.0 / 3.0) == 0.666666667 and RankError.near(2.0 / 3.0) == 0.666666666
   expect Fraction.near(-4e-10) == 0 and Fraction.near(1.0 + 4e-10) == 1
-  expect RankError.near(6e-10) == 0.000000001 and RankError.near(1.0 - 4e-10) is none
+  expect RankError.near(6e-10) is none and RankError.near(1.0 - 4e-10) == 0.999999999
   expect Fraction.near(each(F64.infinity(), -F64.infinity(), 1e300)) is none
 }
 
