@@ -1,5 +1,5 @@
 // Compares a summary's answers with those that come from sorting the whole stream.
-import quantiles { Fraction, RankError, Summary }
+import quantiles { Fraction, PartCount, RankError, Summary }
 import ./streams { Arrival, stream_of }
 
 const billion = 1_000_000_000
@@ -161,4 +161,28 @@ test "a float becomes the loosest error that's within it" (any_float: F64, a: u3
   expect_loosest_error_within(F64(a) / 1e9)
   expect_loosest_error_within(F64(a) / 1e10)
   expect_loosest_error_within(1.0 - F64(a) / 1e10)
+}
+
+// Does what the README says to do with the cuts, for a caller who doesn't want empty parts.
+fn without_empty_parts(summary: Summary<Int>, parts: PartCount) -> List<Int> {
+  var cuts = summary.partition(parts) else []
+  cuts.dedup()
+  cuts
+}
+
+fn has_an_empty_part(keys: [Int], cuts: [Int]) -> Bool {
+  var sizes = List.filled(cuts.size + 1, 0)
+  for key in keys { sizes[cuts.partition_point(cut => cut < key)] += 1 }
+  sizes.has(0)
+}
+
+fn expect_no_empty_decades(stream: [Int], error: RankError, parts: PartCount) {
+  var summary = Summary<Int>.ordered_by(error, has_no_later_decade)
+  for value in stream { summary.add(value) }
+  cuts = without_empty_parts(summary, parts)
+  expect not has_an_empty_part(stream.map(value => value / 10), cuts.map(cut => cut / 10))
+}
+
+test "the README's way leaves no empty part after the maximum, or between cuts that tie" {
+  expect_no_empty_decades(each([10, 50, 50, 50, 50, 50], [10, 51, 52, 53, 54, 90]), 0.01, 3)
 }
