@@ -186,3 +186,13 @@ fn expect_no_empty_decades(stream: [Int], error: RankError, parts: PartCount) {
 test "the README's way leaves no empty part after the maximum, or between cuts that tie" {
   expect_no_empty_decades(each([10, 50, 50, 50, 50, 50], [10, 51, 52, 53, 54, 90]), 0.01, 3)
 }
+
+test "the README's way leaves no empty part" (
+  percent: Percent,
+  parts: Percent,
+  first: u8,
+  rest: List<u8>,
+) {
+  stream = ([first] + rest).map(value => Int(value))
+  expect_no_empty_decades(stream, RankError.units(percent * billion / 100), parts)
+}
