@@ -273,7 +273,7 @@ pub fn Summary.rank(self, value: T) -> Int fails Incomparable {
 
 // Returns the `parts - 1` values that cut the stream into equally populated parts, in order, or
 // none if the stream is empty. A part ends with its cut. A value that fills more than one part may
-// be several cuts, and the parts between those are empty.
+// be several cuts, and the parts between those are empty. So is a part after the maximum.
 pub fn Summary.partition(self, parts: PartCount) -> List<T>? {
   claim (result is none) == (@stream().size == 0)
   claim if result is some(cuts) {

@@ -163,10 +163,12 @@ test "a float becomes the loosest error that's within it" (any_float: F64, a: u3
   expect_loosest_error_within(1.0 - F64(a) / 1e10)
 }
 
-// Does what the README says to do with the cuts, for a caller who doesn't want empty parts.
+// Does what the README tells a caller who doesn't want empty parts. Values tie in their decade.
 fn without_empty_parts(summary: Summary<Int>, parts: PartCount) -> List<Int> {
-  var cuts = summary.partition(parts) else []
-  cuts.dedup()
+  highest = summary.max() else panic("the stream isn't empty")
+  var cuts = summary.partition(parts) else panic("the stream isn't empty")
+  cuts.dedup_by(cut => cut / 10)
+  cuts.retain(cut => cut / 10 != highest / 10)
   cuts
 }
 
