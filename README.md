@@ -51,7 +51,7 @@ The error and the fractions are decimals with nine places, so literals such as `
 
 **The error is in ranks, and not in values.** With an error of 0.01, "p99" may be anything from p98 to the maximum, so choose an error that's well below the tail that you care about.
 
-**Equal values share a range of ranks,** and an answer is right if any of those is close enough. A cut can't separate them, so heavy duplication makes parts uneven and can repeat a cut. If you don't want empty parts, drop each cut that ties with the one before it or with `max()`. With distinct values, a part's size is within twice the tolerance of an equal share, rounded up or down.
+**Equal values share a range of ranks,** and an answer is right if any of those is close enough. A cut can't separate them, so heavy duplication makes parts uneven and can repeat a cut. If you don't want empty parts, drop each cut that ties with the one before it or with `max()`. With distinct values, a part's size is within twice the tolerance of an equal share, rounded up or down. So choose an error that's well below 1 / (2 × parts), or even distinct values can repeat a cut.
 
 ## Costs
 The summary holds O(log(error × count) / error) values, and usually far fewer than the limit that's proved below. For 268 million Ints and an error of 0.01, it held at most about 200 when they came sorted or scattered, and about 1,200 when they came from both ends toward the middle. Adding one took 20 to 60 ns, and 200 ns in that last order.

@@ -103,15 +103,36 @@ test "values that tie without being equal share a range of ranks" {
   }
 }
 
+fn part_sizes(values: [Int], cuts: [Int]) -> List<Int> {
+  var sizes = List.filled(cuts.size + 1, 0)
+  for value in values { sizes[cuts.partition_point(cut => cut < value)] += 1 }
+  sizes
+}
+
 test "with distinct values, no part is far from an equal share" {
   stream = stream_of(each(Arrival.ascending, :inward, :bit_reversed), 10_000)
   var summary = Summary<Int>.new(0.005)
   for value in stream { summary.add(value) }
 
   cuts = summary.partition(8) else panic("the stream isn't empty")
-  var sizes = [0; 8]
-  for value in stream { sizes[cuts.partition_point(cut => cut < value)] += 1 }
-  expect sizes.all(size => (size - 1250).abs() <= 2 * 50)
+  sizes = part_sizes(stream, cuts)
+  expect sizes.size == 8 and sizes.all(size => (size - 1250).abs() <= 2 * 50)
+}
+
+test "with distinct values, a part is within twice the tolerance of its share" (
+  percent: Percent,
+  parts: Percent,
+  offered: List<Int>,
+) {
+  stream = Set.of(offered).keys()
+  var summary = Summary<Int>.new(RankError.units(percent * billion / 1000))
+  for value in stream { summary.add(value) }
+
+  slack = 2 * (stream.size * percent / 1000)
+  cuts = summary.partition(parts) else []
+  for size in part_sizes(stream, cuts) {
+    expect stream.size / parts - slack <= size <= stream.size.ceil_div(parts) + slack
+  }
 }
 
 data Version { major: u8, label: Text }
@@ -172,17 +193,11 @@ fn without_empty_parts(summary: Summary<Int>, parts: PartCount) -> List<Int> {
   cuts
 }
 
-fn has_an_empty_part(keys: [Int], cuts: [Int]) -> Bool {
-  var sizes = List.filled(cuts.size + 1, 0)
-  for key in keys { sizes[cuts.partition_point(cut => cut < key)] += 1 }
-  sizes.has(0)
-}
-
 fn expect_no_empty_decades(stream: [Int], error: RankError, parts: PartCount) {
   var summary = Summary<Int>.ordered_by(error, has_no_later_decade)
   for value in stream { summary.add(value) }
   cuts = without_empty_parts(summary, parts)
-  expect not has_an_empty_part(stream.map(value => value / 10), cuts.map(cut => cut / 10))
+  expect not part_sizes(stream.map(value => value / 10), cuts.map(cut => cut / 10)).has(0)
 }
 
 test "the README's way leaves no empty part after the maximum, or between cuts that tie" {
