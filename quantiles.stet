@@ -74,6 +74,8 @@ pub type Summary<T: Owned + Copy> {
 
 // Returns an empty summary that orders values as `<` does.
 pub fn Summary.new<T: Owned + Copy + Ordered>(error: RankError) -> Summary<T> {
+  claim never panics
+  claim terminates
   claim result.stream().size == 0 and result.error == error and result.order.is_consistent()
   claim every a: T {
     every b: T { result.order.at_most(a, b) == (a <= b) }
@@ -87,6 +89,8 @@ fn natural_order<T: Ordered>(a: T, b: T) -> Bool { a <= b }
 // Returns an empty summary with an order of your own. `at_most(a, b)` is like `a <= b`: it's true
 // if a comes before b or ties with it. That's how a NaN can be told from a tie, and refused.
 pub fn Summary.ordered_by(error: RankError, take at_most: fn(T, T) -> Bool) -> Summary<T> {
+  claim never panics
+  claim terminates
   claim result.stream().size == 0
     and result.error == error
     and identical(result.order.at_most, old at_most)
