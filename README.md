@@ -74,11 +74,12 @@ For a stream of any length and arrival order:
 - A comparison of your own may panic or never end, and any call may run out of memory.
 - The count's limit is checked at run time, and `add` panics there.
 - The bound on memory counts values, and not bytes.
+- A module that says `must not panic` can't call the summary, since Stet doesn't use these proofs for that line. Say `must only panic explicitly`, and put `claim never panics` on your functions that call it. One that adds has to check first that `count < Size.largest()`.
 
 ## What's only tested
 - That the summary holds nothing that `retained()` leaves out. One test weighs a copy of it, and streams of 8 million values run under a limit on the heap.
 - That it stays well below the proved limit, for ten arrival orders and against an adversary who can see the samples.
-- That a program which imports the package has nothing to prove, even with a comparison that can overflow or panic. test/importer.sh builds one, and the examples above.
+- That importing the package gives a program nothing to prove, even with a comparison that can overflow or panic. test/importer.sh builds one, a server's shared summary with `claim never panics`, and the examples above.
 - Rounding a float with `near`, and the sizes of parts.
 
 The tests also compare every kind of answer with sorting the whole stream.

@@ -64,6 +64,49 @@ medium
 7
 END
 
+# A server can share a summary between tasks, and prove that its own calls of it never panic.
+cat > src/main.stet <<'END'
+must only panic explicitly
+
+import me/quantiles { Summary }
+import tasks
+
+shared type Monitor { latency_ms: Summary<u32> }
+
+fn Monitor.record(edit self, ms: u32) {
+  claim never panics
+
+  if @latency_ms.count < Size.largest() { @latency_ms.add(ms) catch _ {} }
+}
+
+fn Monitor.report(self) -> (Int, u32?) {
+  claim never panics
+
+  (@latency_ms.count, @latency_ms.quantile(0.5))
+}
+
+shared port Latency = Monitor { record, report }
+
+fn main() {
+  monitor = Monitor { latency_ms: Summary<u32>.new(0.01) }
+  with Latency = take monitor {
+    _ = tasks.map([u32(10), 20, 30], max_tasks: 3, ms => {
+      for _ in 0..1000 {
+        Latency.record(ms)
+        _ = tasks.sleep(1us)
+      }
+    })
+
+    (count, median) = Latency.report()
+    Console.print("{count} {median else 0}")
+  }
+}
+END
+
+stet prove --thorough
+stet run > printed.txt
+echo '3000 20' | diff - printed.txt
+
 # Each example in the README is a program too.
 examples=$(grep -c '^```stet$' "$package/README.md")
 for number in $(seq "$examples"); do
