@@ -75,13 +75,6 @@ pub proof fn Order.counts_add_up(self, a: [T], b: [T], value: T) {
   claim @count_at_most(a + b, value) == @count_at_most(a, value) + @count_at_most(b, value)
 }
 
-pub proof fn Order.counts_ignore_arrival(self, a: [T], b: [T], value: T) {
-  require is_permutation(a, b)
-  claim appears_in(a, value) == appears_in(b, value)
-  claim @count_below(a, value) == @count_below(b, value)
-  claim @count_at_most(a, value) == @count_at_most(b, value)
-}
-
 pub proof fn Order.counts_rise(self, values: [T], low: T, high: T) {
   require @is_consistent(), @at_most(low, high)
   claim @count_below(values, low) <= @count_below(values, high)
