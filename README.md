@@ -17,7 +17,7 @@ fn main() {
 }
 ```
 
-`Summary<T>.new` works for any type that has `<`: numbers, Text, Duration, tuples, and records that are `Ordered`. For another type or another order, pass a function that acts like `<=`:
+`Summary<T>.new` works for any type that has `<` and owns its data: numbers, Text (but not Str), Duration, tuples, and records that are `Ordered`. For another type or another order, pass a function that acts like `<=`:
 
 ```stet
 import me/quantiles { Summary }
@@ -31,6 +31,8 @@ fn main() {
 }
 ```
 
+For floats, don't write that function as `not (b < a)`. It ties a NaN with everything, so the NaN isn't refused, and it spoils the other answers.
+
 demo/main.stet is a longer program, which tracks latency and splits a table.
 
 ## Calls
@@ -40,14 +42,14 @@ demo/main.stet is a longer program, which tracks latency and splits a table.
 | `quantile(q)` | Returns the value at about rank ⌈q × count⌉, counting from 1. |
 | `quantiles([q, …])` | Returns several, for little more than the cost of one. |
 | `rank(value)` | Returns about how many values are strictly below this one. It fails for a NaN. |
-| `partition(parts)` | Returns `parts - 1` cuts, in order. Each part ends with its cut. |
+| `partition(parts)` | Returns `parts - 1` cuts, in order. Each part ends with its cut. It panics if `parts` is below 1, so check a number from outside with `PartCount.of(n)`. |
 | `min()`, `max()`, `count` | These are exact. |
 | `tolerance()` | Returns how many ranks an answer may be off by, which is ⌊error × count⌋. |
 | `retained()` | Returns how many values the summary holds. |
 
 The calls that return values return none if the stream is empty. Queries only read the summary.
 
-The error and the fractions are decimals with nine places, so literals such as `0.99` are exact. For a float, use `RankError.near(x)` or `Fraction.near(x)`, which return none if it's out of range. A fraction is from 0 to 1, and an error is between them. `RankError.near` rounds down, so the error is never more than you asked for, and `Fraction.near` rounds to the nearest.
+The error and the fractions are decimals with nine places, so literals such as `0.99` are exact. For a float, use `RankError.near(x)` or `Fraction.near(x)`, which return none if it's out of range. A fraction is from 0 to 1, and an error is between them. `RankError.near` rounds down, so the error is never more than you asked for, and `Fraction.near` rounds to the nearest. That can move an answer by a rank, and by one more for each two billion values, so use `partition` for exact shares such as thirds.
 
 **The error is in ranks, and not in values.** With an error of 0.01, "p99" may be anything from p98 to the maximum, so choose an error that's well below the tail that you care about.
 
@@ -66,7 +68,7 @@ For a stream of any length and arrival order:
 - A rank is never negative, or more than the count.
 - A query returns none only if the stream is empty. `add` and `rank` refuse only a value that isn't `<=` itself, and that changes nothing.
 - The samples and the waiting batch, which `retained()` counts, hold fewer than ⌈1 / error⌉ × (6 × b + 7) values, where b is the number of binary digits in `tolerance()`. For 268 million values and an error of 0.01, that's 13,900.
-- Every call ends, and none panics before the count passes 2^56. So no index or sum of ranks goes out of range.
+- Every call ends, and none whose arguments are in range panics before the count passes 2^56. So no index or sum of ranks goes out of range.
 
 ### Where the proofs stop
 - They're checked for Int, F64 and Text in their usual order, and for Ints in any order that's given as a table. The code is the same for other types and orders, but those are only tested.
@@ -80,6 +82,6 @@ For a stream of any length and arrival order:
 - That the summary holds nothing that `retained()` leaves out. One test weighs a copy of it, and streams of 8 million values run under a limit on the heap.
 - That it stays well below the proved limit, for ten arrival orders and against an adversary who can see the samples.
 - That importing the package gives a program nothing to prove, even with a comparison that can overflow or panic. test/importer.sh builds one, a server's shared summary with `claim never panics`, and the examples above.
-- Rounding a float with `near`, and the sizes of parts.
+- Rounding a float with `near`, the sizes of parts, and the way to get no empty ones.
 
 The tests also compare every kind of answer with sorting the whole stream.
