@@ -76,7 +76,7 @@ For a stream of any length and arrival order:
 - A comparison of your own may panic or never end, and any call may run out of memory.
 - The count's limit is checked at run time, and `add` panics there.
 - The bound on memory counts values, and not bytes.
-- A module that says `must not panic` can't call the summary, since Stet doesn't use these proofs for that line. Say `must only panic explicitly`, and put `claim never panics` on your functions that call it. One that adds has to check first that `count < Size.largest()`.
+- A module that says `must not panic` can't call `add` or `quantile`, for example, since Stet doesn't use these proofs for that line. Say `must only panic explicitly`, and put `claim never panics` on your functions that call it. One that adds has to check first that `count < Size.largest()`.
 
 ## What's only tested
 - That the summary holds nothing that `retained()` leaves out. One test weighs a copy of it, and streams of 8 million values run under a limit on the heap.
