@@ -9,11 +9,12 @@ import ./bands {
   a_batch_stays_light, aging_keeps_room, are_well_kept, newcomers_have_room, samples_are_few,
   survivors_have_room, survivors_stay_light,
 }
+import ./combining { interleaved }
 import ./compression { compressed, promote, survivors_stay_true }
 import ./order { History, Order, appears_in }
 import ./samples {
-  Sample, describes, estimate_below, reordering_keeps_truth, is_ranked, merged, nearest,
-  nearest_is_close, nearest_rises, is_nearest,
+  Sample, are_comparable, are_in_order, describes, estimate_below, reordering_keeps_truth,
+  is_ranked, merged, nearest, nearest_is_close, nearest_rises, is_nearest,
 }
 
 // Fractions are decimal, so that 0.07 of 100 values is exactly 7.
@@ -51,9 +52,22 @@ Incomparable is Shown {
   }
 }
 
+// Why one summary can't take in another.
+pub type CombineError = larger_error | different_order | count_too_large
+
+CombineError is Shown {
+  fn text(self) -> Text {
+    match self {
+      :larger_error => "the other summary has a larger error than this one"
+      :different_order => "the other summary's values don't follow this one's order"
+      :count_too_large => "the two summaries have more than 2^56 values between them"
+    }
+  }
+}
+
 pub type Summary<T: Owned + Copy> {
   pub readonly error: RankError,
-  // How many values have been added.
+  // How many values have been added, here or to a summary that this one took in.
   pub readonly count: Size,
   order: Order<T>,
   samples: List<Sample<T>>,
@@ -176,6 +190,30 @@ fn Summary.finish_batch(edit self, take value: T, batch_size: Int) {
   proof survivors_have_room(uncompressed, @samples, batch_number, widest_gap)
   proof survivors_stay_light(uncompressed, @samples, @count, batch_number, batch_size)
   @pending.clear()
+}
+
+// Takes in another summary, so that this one stands for both streams. The two have to use the same
+// order, which can only be checked on the values that the other holds. One that's refused leaves
+// this summary as it was.
+//
+// Memory keeps to its limit if the other's error is at most half of this one's.
+pub fn Summary.combine(edit self, other: Summary<T>) fails CombineError {
+  if other.error > @error { fail :larger_error }
+  theirs = other.all_samples()
+  if not are_comparable(theirs, @order) or not are_in_order(theirs, @order) {
+    fail :different_order
+  }
+
+  count = Size.of(@count + other.count) else fail :count_too_large
+
+  // Ending the waiting batch early would change later answers.
+  if other.count == 0 { return }
+
+  samples = interleaved(@all_samples(), theirs, @order)
+  @sampled = proof_only(History { values: @stream() + other.stream() })
+  @samples = compressed(samples, 2 * tolerance_of(@error, count) + 1)
+  @pending.clear()
+  @count = count
 }
 
 // Returns how many ranks an answer may be off by, which is the error times the count, rounded down.

@@ -1,10 +1,5 @@
 import ./tests/memory { room_for }
-
-fn summary_of<T: Owned + Copy + Ordered>(error: RankError, values: [T]) -> Summary<T> {
-  var summary = Summary<T>.new(error)
-  for value in values { summary.add(value) }
-  summary
-}
+import ./tests/streams { summary_of }
 
 test "an empty summary has no quantiles or cuts, and nothing below any value" {
   summary = Summary<Int>.new(0.01)

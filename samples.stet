@@ -140,6 +140,18 @@ pub fn estimate_below<T: Owned + Copy>(
   (fewest + most) / 2
 }
 
+pub fn are_comparable<T: Owned + Copy>(samples: [Sample<T>], order: Order<T>) -> Bool {
+  samples.all(sample => order.at_most(sample.value, sample.value))
+}
+
+pub fn are_in_order<T: Owned + Copy>(samples: [Sample<T>], order: Order<T>) -> Bool {
+  for i in 1..samples.size {
+    if not order.at_most(samples[i - 1].value, samples[i].value) { return false }
+  }
+
+  true
+}
+
 // The claims above are written in terms of these definitions, which are never compiled.
 
 // The bounds start at rank 1 and rise, and no gap is too wide.

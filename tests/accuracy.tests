@@ -6,14 +6,14 @@ const billion = 1_000_000_000
 
 // Expects a value to be in the stream, within some ranks of the one that's `part / parts` through
 // it.
-fn expect_near<T: Ordered>(sorted: [T], value: T, part: Int, parts: Int, allowed: Int) {
+pub fn expect_near<T: Ordered>(sorted: [T], value: T, part: Int, parts: Int, allowed: Int) {
   rank = max((sorted.size * part).ceil_div(parts), 1)
   expect sorted[sorted.partition_point(other => other < value)] == value
   expect sorted[max(rank - allowed, 1) - 1] <= value
   expect value <= sorted[min(rank + allowed, sorted.size) - 1]
 }
 
-fn expect_accurate<T: Owned + Copy + Ordered>(summary: Summary<T>, stream: [T], probes: [T]) {
+pub fn expect_accurate<T: Owned + Copy + Ordered>(summary: Summary<T>, stream: [T], probes: [T]) {
   sorted = stream.sorted()
   allowed = stream.size * summary.error.units / billion
   expect summary.count == stream.size and summary.tolerance() == allowed

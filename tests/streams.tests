@@ -1,4 +1,5 @@
 // Arrival orders that are common, or hard on a summary.
+import quantiles { RankError, Summary }
 import random
 
 pub type Arrival =
@@ -27,4 +28,15 @@ pub fn stream_of(arrival: Arrival, size: Size) -> List<Int> {
     :mostly_one_value => if rng.chance(0.8) { 500 } else { rng.below(1000) }
     :constant => 7
   })
+}
+
+// Returns `size` numbers, starting from `first`.
+pub fn counting(first: Int, size: Size, step: Int = 1) -> List<Int> {
+  List.filled_by(size, i => first + i * step)
+}
+
+pub fn summary_of<T: Owned + Copy + Ordered>(error: RankError, values: [T]) -> Summary<T> {
+  var summary = Summary<T>.new(error)
+  for value in values { summary.add(value) }
+  summary
 }
