@@ -22,6 +22,23 @@ pub fn promote<T: Owned>(edit samples: List<Sample<T>>, batch_number: Size) {
   }
 }
 
+// Does what `promote` would for each batch after number `from`, up to number `to`. It takes one
+// step for each band that a sample passes, however many batches there are.
+pub fn promote_through<T: Owned>(edit samples: List<Sample<T>>, from: Size, to: Size) {
+  for edit sample in samples { sample.band = band_after(sample.band, from, to) }
+}
+
+fn band_after(start: Int, from: Size, to: Size) -> Int {
+  var band = start, now: Int = from
+  while now >> band < to >> band {
+    // This is the next multiple of 2^band.
+    now = ((now >> band) + 1) << band
+    band += 1
+  }
+
+  band
+}
+
 // Drops samples until no more can go without leaving a gap that's wider than `widest_gap`. The
 // first and the last always stay.
 pub fn compressed<T: Owned>(take samples: List<Sample<T>>, widest_gap: Int) -> List<Sample<T>> {

@@ -46,6 +46,18 @@ test "a sample's band is about the logarithm of its age, and never below a young
   }
 }
 
+test "promoting through many batches at once is the same as one at a time" {
+  from = each(0, 1, 6, 64, 127, (1 << 56) - 200)
+  bands = [0, 1, 2, 3, 6, 7, 55, 56, 59]
+  var in_turn = samples_in(bands)
+  for to in from..=from + 200 {
+    if to > from { promote(edit in_turn, to) }
+    var at_once = samples_in(bands)
+    promote_through(edit at_once, from, to)
+    expect at_once == in_turn
+  }
+}
+
 type Band = Int where 0 <= it <= 3
 type Gap = Int where 1 <= it <= 12
 

@@ -10,7 +10,7 @@ import ./bands {
   survivors_have_room, survivors_stay_light,
 }
 import ./combining { interleaved }
-import ./compression { compressed, promote, survivors_stay_true }
+import ./compression { compressed, promote, promote_through, survivors_stay_true }
 import ./order { History, Order, appears_in }
 import ./samples {
   Sample, are_comparable, are_in_order, describes, estimate_below, reordering_keeps_truth,
@@ -209,9 +209,16 @@ pub fn Summary.combine(edit self, other: Summary<T>) fails CombineError {
   // Ending the waiting batch early would change later answers.
   if other.count == 0 { return }
 
-  samples = interleaved(@all_samples(), theirs, @order)
+  // The samples age as if the other's values had all been added just now, and then the batches
+  // that they'd fill had passed. The other's gaps use up at most half of the room that those
+  // batches make, if it has half the error, so older samples still have more room than younger.
+  var samples = interleaved(@all_samples(), theirs, @order)
+  batch_size = whole.ceil_div(@error.units)
+  promote_through(edit samples, (@count - @pending.size) / batch_size, count / batch_size)
+
   @sampled = proof_only(History { values: @stream() + other.stream() })
   @samples = compressed(samples, 2 * tolerance_of(@error, count) + 1)
+  @samples.shrink_to_fit()  // There's room for all of the other's, which may be far more.
   @pending.clear()
   @count = count
 }

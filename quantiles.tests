@@ -135,6 +135,27 @@ test "memory stays logarithmic against an adversary who can see the samples" {
   }
 }
 
+test "memory stays logarithmic against an adversary who sends summaries with half the error" {
+  aim = each(Aim.all)
+  batch_size = 20
+
+  // At these sizes the other's gaps are the widest that they can be, or it has none.
+  size = each(7, 40, 120)
+  var summary = summary_of(0.05, List.filled_by(batch_size, i => i))
+  for turn in 1..1024 {
+    for i, edit sample in summary.samples { sample.value = 1000 * i }
+    values = List.filled_by(size, i => 1000 * target(aim, summary.samples, turn * size + i) + i + 1)
+    summary.combine(summary_of(0.025, values))
+    expect summary.retained() <= room_for(summary.count, batch_size)
+  }
+}
+
+test "the samples age by as many batches as a summary that's taken in would fill" {
+  var summary = summary_of(0.1, List.filled_by(10, i => i))
+  summary.combine(summary_of(0.05, List.filled_by(10 * 511, i => i)))
+  expect 1 << summary.samples[0].band == 512
+}
+
 test "the samples age by one step with each batch" {
   batches = each(1, 2, 4, 8, 512)
   summary = summary_of(0.1, List.filled_by(10 * batches, i => i))

@@ -1,7 +1,8 @@
 // Checks that memory grows only with the logarithm of the count.
 import quantiles { RankError, Summary }
+import random
 import sim
-import ./streams { Arrival, stream_of }
+import ./streams { Arrival, counting, stream_of, summary_of }
 
 // Greenwald and Khanna's bound is 5.5 batches of samples for each time that the stream doubles.
 // These tests allow only one, so that they notice a loss long before it breaks that bound.
@@ -17,6 +18,50 @@ test "memory stays logarithmic, whatever the arrival order" {
     summary.add(value)
     expect summary.retained() <= room_for(summary.count, batch_size)
   }
+}
+
+test "memory stays logarithmic when summaries with half the error are taken in, between adds" {
+  batch_size = each(2, 50)
+  half = RankError.units(500_000_000 / batch_size)
+  stream = stream_of(each(Arrival.all), 40_000)
+  largest_part = each(3, 200, 5_000)
+  var summary = Summary<Int>.new(RankError.units(1_000_000_000 / batch_size)), rng = random.new(1)
+  while summary.count < stream.size {
+    part = stream[summary.count..].first_items(rng.between(1, largest_part))
+    if rng.chance(0.3) {
+      for value in part { summary.add(value) }
+    } else {
+      summary.combine(summary_of(half, part))
+    }
+
+    expect summary.retained() <= room_for(summary.count, batch_size)
+  }
+}
+
+test "a summary that has grown doesn't pass that on to one with twice its error" {
+  var grown = Summary<Int>.new(0.01), summary = Summary<Int>.new(0.02)
+  for part in stream_of(:shuffled, 10_000).chunks(100) { grown.combine(summary_of(0.01, part)) }
+  expect grown.retained() > room_for(grown.count, 100)
+
+  summary.combine(grown)
+  expect summary.retained() <= room_for(summary.count, 50)
+}
+
+test "levels that each double the error stay small and accurate, all the way to 2^56 values" {
+  var level = summary_of(0.000003, counting(1, 1 << 8))
+  for _ in 0..12 {
+    var next = Summary<Int>.new(RankError.units(2 * level.error.units))
+    for _ in 0..16 { next.combine(level) }
+    level = next
+  }
+
+  // Each of the 256 values is there 2^48 times.
+  expect level.count == 1 << 56 and level.retained() < 500
+  for value in 1..=257 {
+    expect (level.rank(value) - ((value - 1) << 48)).abs() <= level.tolerance()
+  }
+
+  expect level.min() == 1 and level.max() == 256 and level.quantile(0.5) is some(125..=132)
 }
 
 // The other tests of memory believe `retained`. This one weighs a copy of the whole summary, with
