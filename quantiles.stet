@@ -3,8 +3,9 @@
 
 pub module
 
-part proofs/batches, proofs/rising
+part saving, proofs/batches, proofs/rising
 
+import json { Json }
 import ./bands {
   a_batch_stays_light, aging_keeps_room, are_well_kept, newcomers_have_room, samples_are_few,
   survivors_have_room, survivors_stay_light,
@@ -12,8 +13,8 @@ import ./bands {
 import ./combining { interleaved }
 import ./compression { compressed, promote, promote_through, survivors_stay_true }
 import ./order { History, Order, appears_in }
-import ./samples {
-  Sample, are_comparable, are_in_order, describes, estimate_below, reordering_keeps_truth,
+import ./samples as sampling {
+  are_comparable, are_in_order, ranks_fit, describes, estimate_below, reordering_keeps_truth,
   is_ranked, merged, nearest, nearest_is_close, nearest_rises, is_nearest,
 }
 
@@ -28,6 +29,9 @@ pub type Fraction = Billionths where 0 <= it <= 1
 pub type RankError = Billionths where 0 < it < 1
 
 pub type PartCount = Size where it >= 1
+
+// A value in a snapshot, with the lowest and highest rank that it may have, and its band of age.
+pub type Sample<T: Owned> = sampling.Sample<T>
 
 // The units that make up a Fraction of 1.
 const whole = 1_000_000_000

@@ -6,7 +6,9 @@
 
 part proofs/merging, proofs/reading
 
-import ./bands { comes_from, is_no_heavier, weighing_a_moved_sample, weighing_a_new_sample }
+import ./bands {
+  band_limit, comes_from, is_no_heavier, weighing_a_moved_sample, weighing_a_new_sample,
+}
 import ./order { History, Order }
 
 // Ranks count from 1. The band is about the base-2 logarithm of the sample's age in batches.
@@ -150,6 +152,24 @@ pub fn are_in_order<T: Owned + Copy>(samples: [Sample<T>], order: Order<T>) -> B
   }
 
   true
+}
+
+// Checks the bounds and bands of samples that came from outside.
+pub fn ranks_fit<T: Owned>(samples: [Sample<T>], count: Size, widest_gap: Int) -> Bool {
+  if samples.size == 0 { return count == 0 }
+  if samples[0].min_rank != 1 or samples[0].max_rank != 1 { return false }
+  for i in 1..samples.size {
+    before = samples[i - 1]
+    sample = samples[i]
+    if sample.min_rank <= before.min_rank or sample.max_rank <= before.max_rank { return false }
+    if sample.max_rank < sample.min_rank { return false }
+    if sample.max_rank - before.min_rank > widest_gap { return false }
+  }
+
+  last = samples[samples.size - 1]
+  last.min_rank == count
+    and last.max_rank == count
+    and samples.all(sample => 0 <= sample.band < band_limit)
 }
 
 // The claims above are written in terms of these definitions, which are never compiled.
