@@ -33,6 +33,86 @@ test "an empty summary is restored with its error" {
   expect restored.count == 0 and restored.error == error and restored.min() is none
 }
 
+type Percent = Int where 1 <= it <= 99
+type Step = add(List<i8>) | take_in(List<i8>) | take_in_a_copy | restart
+
+test "a summary that's restored at any points goes on as the original does" (
+  percent: Percent,
+  steps: List<Step>,
+) {
+  error = RankError.units(percent * 10_000_000)
+  var original = Summary<i8>.new(error), restored = Summary<i8>.new(error)
+  for step in steps {
+    match step {
+      :add(values) => for value in values {
+        original.add(value)
+        restored.add(value)
+      }
+      :take_in(values) => {
+        other = summary_of(error, values)
+        original.combine(other)
+        restored.combine(through_json(other))
+      }
+      // With the same error, what it holds may double each time.
+      :take_in_a_copy => if original.count < 1000 {
+        original.combine(original)
+        restored.combine(restored)
+      }
+      :restart => restored = through_json(restored)
+    }
+
+    expect_same_answers(original, restored, [-128, -50, -1, 0, 1, 50, 127])
+  }
+}
+
+test "a restored summary drops the same samples as the original, whatever the arrival order" {
+  var original = Summary<Int>.new(0.03), restored = Summary<Int>.new(0.03)
+  for i, part in stream_of(each(Arrival.all), 10_000).chunks(250) {
+    if i % 3 == 0 {
+      original.combine(summary_of(0.01, part))
+      restored.combine(through_json(summary_of(0.01, part)))
+    } else {
+      for value in part {
+        original.add(value)
+        restored.add(value)
+      }
+    }
+
+    expect_same_answers(original, restored, part)
+    restored = through_json(restored)
+  }
+}
+
+test "floats come back from JSON bit for bit" (offered: List<F64>) {
+  values = (offered + [-0.0, F64.infinity(), -F64.infinity()]).filter(value => not value.is_nan())
+  summary = summary_of(0.2, values)
+  cuts = summary.partition(values.size) else []
+  restored_cuts = through_json(summary).partition(values.size) else []
+  expect restored_cuts.map(cut => cut.bits()) == cuts.map(cut => cut.bits())
+}
+
+test "a snapshot's size follows what's held, even at the largest count" {
+  var summary = summary_of(0.01, [7])
+  for _ in 0..56 { summary.combine(summary) }
+  expect json.encode(summary.snapshot()).size < 100 * (summary.retained() + 1)
+  expect_same_answers(through_json(summary), summary, [7, 8])
+}
+
+test "a refusal leaves both summaries as they were" {
+  var summary = summary_of(0.01, counting(1, 150)), huge = summary_of(0.01, [7])
+  for _ in 0..56 { huge.combine(huge) }
+  var reversed = Summary<Int>.ordered_by(0.01, is_at_least)
+  for value in 1..=150 { reversed.add(value) }
+
+  for other in [summary_of(0.02, counting(1, 150)), reversed, huge] {
+    before = (summary.snapshot(), other.snapshot())
+    expect summary.combine(other) fails _
+    expect (summary.snapshot(), other.snapshot()) == before
+  }
+}
+
+fn is_at_least(a: Int, b: Int) -> Bool { a >= b }
+
 // Snapshots outlive the program that wrote them, so this text has to go on being read.
 test "version 1 is written and read like this" {
   text = `{"version":1,"error":0.500000000,"count":5,"samples":[`
@@ -120,4 +200,84 @@ test "a band that's out of range is refused" {
   var snapshot = snapshot_with(1, [(1, 1)])
   snapshot.samples[0].band = each(Int.min_value(), -1, 60, Int.max_value())
   expect Summary<Int>.restore(snapshot) fails :ranks_do_not_fit
+}
+
+type Nudge = Int where -3 <= it <= 3
+
+type Edit =
+  | error(Percent)
+  | count(Size)
+  | value(u8, i8)
+  | bounds(u8, Nudge, Nudge)
+  | band(u8, i8)
+  | drop(u8)
+  | wait(i8)
+  // Multiplies the ranks by a power of two, which can reach the count's limit.
+  | stretch(u8)
+
+fn apply(edit snapshot: Snapshot<i8>, change: Edit) {
+  edit samples = snapshot.samples
+  if samples.is_empty() { return }
+  match change {
+    :error(percent) => snapshot.error = RankError.units(percent * 10_000_000)
+    :count(count) => snapshot.count = count
+    :value(at, value) => samples[Int(at) % samples.size].value = value
+    :bounds(at, low, high) => {
+      edit sample = samples[Int(at) % samples.size]
+      sample.min_rank = Size.of(sample.min_rank + low) else return
+      sample.max_rank = Size.of(sample.max_rank + high) else return
+    }
+    :band(at, band) => samples[Int(at) % samples.size].band = band
+    :drop(at) => _ = samples.remove(Int(at) % samples.size)
+    :wait(value) => {
+      snapshot.pending.push(value)
+      snapshot.count = Size.of(snapshot.count + 1) else return
+    }
+    :stretch(bits) => {
+      for edit sample in samples {
+        sample.min_rank = stretched(sample.min_rank, bits)
+        sample.max_rank = stretched(sample.max_rank, bits)
+      }
+
+      last = samples[samples.size - 1]
+      snapshot.count = Size.of(last.max_rank + snapshot.pending.size) else return
+    }
+  }
+}
+
+fn stretched(rank: Size, bits: u8) -> Size {
+  factor = 1 << (Int(bits) % 56)
+  Size.of(((rank - 1).checked_mul(factor) else return rank) + 1) else rank
+}
+
+fn expect_only_values_from(summary: Summary<i8>, values: [i8]) {
+  cuts = summary.partition(20) else []
+  expect cuts.is_sorted() and cuts.all(cut => values.has(cut))
+  for value in values { expect 0 <= summary.rank(value) <= summary.count }
+}
+
+test "an edited snapshot is refused, or else gives only its own values and later ones" (
+  percent: Percent,
+  stream: List<i8>,
+  edits: List<Edit>,
+  later: List<i8>,
+) {
+  var snapshot = summary_of(RankError.units(percent * 10_000_000), stream).snapshot()
+  for change in edits {
+    // Edits that pass are kept, so that they build up.
+    var edited = copy snapshot
+    apply(edit edited, change)
+    var summary = Summary<i8>.restore(edited) catch _ { continue }
+    snapshot = edited
+
+    held = snapshot.samples.map(sample => sample.value) + snapshot.pending
+    expect_only_values_from(summary, held)
+    for value in later {
+      if summary.count < Size.largest() { summary.add(value) }
+    }
+
+    summary.combine(summary) catch :count_too_large {}
+    expect_only_values_from(summary, held + later)
+    expect through_json(summary).count == summary.count
+  }
 }
