@@ -9,6 +9,12 @@ import ./samples { Sample, is_ranked, starts_well }
 // No sample gets this old, since the count is at most 2^56.
 pub const band_limit = 60
 
+pub spec fn have_bands<T: Owned>(samples: [Sample<T>]) -> Bool {
+  opaque
+
+  every sample in samples { 0 <= sample.band < band_limit }
+}
+
 // How many of the latest batches are in this band or a younger one, after some number of batches.
 pub spec fn span(band: Int, batches: Int) -> Int {
   opaque

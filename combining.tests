@@ -5,7 +5,8 @@ fn samples_of(rows: [(Int, Int, Int)]) -> List<Sample<Int>> {
 }
 
 fn together(ours: [Sample<Int>], theirs: [Sample<Int>]) -> List<Sample<Int>> {
-  interleaved(ours, theirs, Order { at_most: is_at_most })
+  unread: ProofOnly<Source<Int>> = proof_only(Source { stream: [], widest_gap: 0 })
+  interleaved(ours, theirs, Order { at_most: is_at_most }, unread, unread)
 }
 
 test "an empty list changes no bounds" {

@@ -10,7 +10,7 @@ import ./bands {
   a_batch_stays_light, aging_keeps_room, are_well_kept, newcomers_have_room, samples_are_few,
   survivors_have_room, survivors_stay_light,
 }
-import ./combining { interleaved }
+import ./combining { Source, interleaved }
 import ./compression { compressed, promote, promote_through, survivors_stay_true }
 import ./order { History, Order, appears_in }
 import ./samples as sampling {
@@ -216,7 +216,9 @@ pub fn Summary.combine(edit self, other: Summary<T>) fails CombineError {
   // The samples age as if the other's values had all been added just now, and then the batches
   // that they'd fill had passed. The other's gaps use up at most half of the room that those
   // batches make, if it has half the error, so older samples still have more room than younger.
-  var samples = interleaved(@all_samples(), theirs, @order)
+  spec our = Source { stream: @stream(), widest_gap: gap_limit(@error, @count) }
+  spec their = Source { stream: other.stream(), widest_gap: gap_limit(other.error, other.count) }
+  var samples = interleaved(@all_samples(), theirs, @order, proof_only(our), proof_only(their))
   batch_size = whole.ceil_div(@error.units)
   promote_through(edit samples, (@count - @pending.size) / batch_size, count / batch_size)
 

@@ -132,7 +132,11 @@ proof fn passing_a_sample<T: Owned + Copy>(
   }
 }
 
-proof fn pushing_keeps_ranks<T: Owned + Copy>(out: [Sample<T>], next: Sample<T>, widest_gap: Int) {
+pub proof fn pushing_keeps_ranks<T: Owned + Copy>(
+  out: [Sample<T>],
+  next: Sample<T>,
+  widest_gap: Int,
+) {
   require starts_well(out, widest_gap), next.min_rank <= next.max_rank
   require if out.last() is some(last) {
     last.min_rank < next.min_rank and last.max_rank < next.max_rank <= last.min_rank + widest_gap
@@ -143,7 +147,7 @@ proof fn pushing_keeps_ranks<T: Owned + Copy>(out: [Sample<T>], next: Sample<T>,
   claim starts_well(out + [next], widest_gap)
 }
 
-proof fn pushing_keeps_truth<T: Owned + Copy>(
+pub proof fn pushing_keeps_truth<T: Owned + Copy>(
   out: [Sample<T>],
   next: Sample<T>,
   stream: [T],
