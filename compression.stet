@@ -6,7 +6,8 @@
 // - It takes with it the whole run of younger samples just before it, or else it stays.
 
 import ./bands {
-  floor_of, have_aged, is_no_heavier, weighing_a_dropped_run, weighing_a_moved_sample,
+  band_limit, floor_of, have_aged, have_bands, is_no_heavier, weighing_a_dropped_run,
+  weighing_a_moved_sample,
 }
 import ./order { Order }
 import ./samples { Sample, describes, is_ranked, starts_well }
@@ -24,13 +25,27 @@ pub fn promote<T: Owned>(edit samples: List<Sample<T>>, batch_number: Size) {
 
 // Does what `promote` would for each batch after number `from`, up to number `to`. It takes one
 // step for each band that a sample passes, however many batches there are.
-pub fn promote_through<T: Owned>(edit samples: List<Sample<T>>, from: Size, to: Size) {
+internal fn promote_through<T: Owned>(edit samples: List<Sample<T>>, from: Size, to: Size) {
+  proved require have_bands(samples)
+
+  claim have_bands(samples) and samples.size == (old samples).size
+  claim every i, sample in samples {
+    identical(sample, Sample { ..(old samples)[i], band: sample.band })
+  }
+
   for edit sample in samples { sample.band = band_after(sample.band, from, to) }
 }
 
 fn band_after(start: Int, from: Size, to: Size) -> Int {
+  proved require 0 <= start < band_limit
+
+  claim start <= result < band_limit
+
   var band = start, now: Int = from
   while now >> band < to >> band {
+    invariant start <= band < band_limit and 0 <= now <= Size.largest()
+    decreases band_limit - band
+
     // This is the next multiple of 2^band.
     now = ((now >> band) + 1) << band
     band += 1
@@ -50,6 +65,7 @@ pub fn compressed<T: Owned>(take samples: List<Sample<T>>, widest_gap: Int) -> L
     any other in all { identical(other, sample) }
   }
 
+  claim result.size <= all.size
   claim if was_ranked { is_ranked(result, count, widest_gap) }
   claim if was_ranked { is_compact(result, widest_gap) }
   claim if was_ranked { is_no_heavier(result, count + 1, all, count + 1, 0) }
@@ -61,6 +77,8 @@ pub fn compressed<T: Owned>(take samples: List<Sample<T>>, widest_gap: Int) -> L
       any other in all { identical(other, sample) }
     }
 
+    invariant kept.size <= at
+
     // Nothing that's kept so far could be dropped.
     invariant if was_ranked { is_compact(kept, widest_gap) }
     invariant if was_ranked { stands_for(kept, all, at) }
@@ -70,7 +88,7 @@ pub fn compressed<T: Owned>(take samples: List<Sample<T>>, widest_gap: Int) -> L
     }
 
     while droppable_from(kept, next, widest_gap) is some(start) {
-      invariant (at == 0) == (kept.size == 0)
+      invariant (at == 0) == (kept.size == 0) and kept.size <= at
       invariant if was_ranked { starts_well(kept, widest_gap) }
       invariant if was_ranked { is_compact(kept, widest_gap) }
       invariant if was_ranked { stands_for(kept + [next], all, at + 1) }

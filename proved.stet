@@ -12,20 +12,25 @@ import ./quantiles { Fraction, PartCount, RankError, Summary }
 pub data Questions { low: Fraction, high: Fraction, many: List<Fraction>, parts: PartCount }
 
 pub fn use_with_ints(error: RankError, value: Int, questions: Questions) {
-  use(Summary<Int>.new(error), value, questions)
+  use(Summary<Int>.new(error), Summary<Int>.new(error), value, questions)
 }
 
 pub fn use_with_floats(error: RankError, value: F64, questions: Questions) {
-  use(Summary<F64>.new(error), value, questions)
+  use(Summary<F64>.new(error), Summary<F64>.new(error), value, questions)
 }
 
 pub fn use_with_texts(error: RankError, value: Text, questions: Questions) {
-  use(Summary<Text>.new(error), value, questions)
+  use(Summary<Text>.new(error), Summary<Text>.new(error), value, questions)
 }
 
 // A list of pairs can be any order on the values that a stream has, with ties, or no order at all.
 pub fn use_with_any_order(error: RankError, pairs: [(Int, Int)], value: Int, questions: Questions) {
-  use(Summary<Int>.ordered_by(error, is_listed(pairs, _, _)), value, questions)
+  use(
+    Summary<Int>.ordered_by(error, is_listed(pairs, _, _)),
+    Summary<Int>.new(error),
+    value,
+    questions,
+  )
 }
 
 fn is_listed(pairs: [(Int, Int)], a: Int, b: Int) -> Bool { pairs.has((a, b)) }
@@ -38,7 +43,12 @@ pub fn use_near(number: F64) {
 }
 
 // This is proved for any summary, and not just the empty ones above.
-fn use<T: Owned + Copy>(take summary: Summary<T>, value: T, questions: Questions) {
+fn use<T: Owned + Copy>(
+  take summary: Summary<T>,
+  other: Summary<T>,
+  value: T,
+  questions: Questions,
+) {
   // Unlike the `must` line, these cover the calls of std too.
   claim never panics
   claim terminates
@@ -51,5 +61,6 @@ fn use<T: Owned + Copy>(take summary: Summary<T>, value: T, questions: Questions
   proof summary.higher_quantile_is_never_lower(low, high)
 
   _ = summary.rank(value) catch _ {}
+  summary.combine(other) catch _ {}
   if summary.count < Size.largest() { summary.add(value) }
 }

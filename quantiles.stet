@@ -3,19 +3,21 @@
 
 pub module
 
-part saving, proofs/batches, proofs/rising
+part saving, proofs/batches, proofs/joining, proofs/rising
 
 import json { Json }
 import ./bands {
-  a_batch_stays_light, aging_keeps_room, are_well_kept, newcomers_have_room, samples_are_few,
-  survivors_have_room, survivors_stay_light,
+  a_batch_stays_light, aging_keeps_bands, aging_keeps_room, have_bands, newcomers_have_bands,
+  survivors_have_bands, are_well_kept, newcomers_have_room, samples_are_few, survivors_have_room,
+  survivors_stay_light,
 }
 import ./combining { Source, interleaved }
 import ./compression { compressed, promote, promote_through, survivors_stay_true }
 import ./order { History, Order, appears_in }
 import ./samples as sampling {
-  are_comparable, are_in_order, ranks_fit, describes, estimate_below, reordering_keeps_truth,
-  is_ranked, merged, nearest, nearest_is_close, nearest_rises, is_nearest,
+  are_comparable, are_in_order, ranks_fit, a_stand_in_fits, follow, is_held, stand_in,
+  true_samples_follow, describes, estimate_below, reordering_keeps_truth, is_ranked, merged,
+  nearest, nearest_is_close, nearest_rises, is_nearest,
 }
 
 // Fractions are decimal, so that 0.07 of 100 values is exactly 7.
@@ -79,22 +81,26 @@ pub type Summary<T: Owned + Copy> {
   pending: List<T>,
   // All the values before those. Only the claims read this, and it takes no memory.
   sampled: ProofOnly<History<T>>,
+  // This is false once the summary has been restored, or has taken in another's values.
+  only_added: ProofOnly<Bool>,
 }
   claim @count == @sampled.values.size + @pending.size
   claim is_ranked(@samples, @sampled.values.size, gap_limit(@error, @sampled.values.size))
   claim @order.can_compare(@sampled.values) and @order.can_compare(@pending)
   claim if @order.is_consistent() { describes(@samples, @sampled.values, @order) }
+  claim have_bands(@samples)
 
   // The bound on memory follows from these.
   claim @pending.size < values_per_rank(@error)
-  claim @sampled.values.size % values_per_rank(@error) == 0
-  claim can_stay_few(@samples, @error, @sampled.values.size)
+  claim if @only_added { @sampled.values.size % values_per_rank(@error) == 0 }
+  claim if @only_added { can_stay_few(@samples, @error, @sampled.values.size) }
 
 // Returns an empty summary that orders values as `<` does.
 pub fn Summary.new<T: Owned + Copy + Ordered>(error: RankError) -> Summary<T> {
   claim never panics
   claim terminates
   claim result.stream().size == 0 and result.error == error and result.order.is_consistent()
+  claim result.was_only_added_to()
   claim every a: T {
     every b: T { result.order.at_most(a, b) == (a <= b) }
   }
@@ -112,6 +118,7 @@ pub fn Summary.ordered_by(error: RankError, take at_most: fn(T, T) -> Bool) -> S
   claim result.stream().size == 0
     and result.error == error
     and identical(result.order.at_most, old at_most)
+  claim result.was_only_added_to()
 
   Summary {
     error,
@@ -120,6 +127,7 @@ pub fn Summary.ordered_by(error: RankError, take at_most: fn(T, T) -> Bool) -> S
     samples: [],
     pending: [],
     sampled: proof_only(History { values: [] }),
+    only_added: proof_only(true),
   }
 }
 
@@ -129,6 +137,7 @@ pub fn Summary.add(edit self, take value: T) fails Incomparable {
   claim if fails { identical(self, old self) }
   claim if succeeds { identical(@stream(), (old self).stream() + [old value]) }
   claim @error == old @error and identical(@order, old @order)
+  claim @was_only_added_to() == (old self).was_only_added_to()
 
   if not @order.at_most(value, value) { fail Incomparable {} }
 
@@ -151,6 +160,7 @@ fn Summary.finish_batch(edit self, take value: T, batch_size: Int) {
 
   claim identical(@stream(), (old self).stream() + [old value])
   claim @error == old @error and identical(@order, old @order)
+  claim @was_only_added_to() == (old self).was_only_added_to()
 
   @pending.push(value)
   @count += 1
@@ -167,21 +177,18 @@ fn Summary.finish_batch(edit self, take value: T, batch_size: Int) {
   promote(edit @samples, batch_number)
   spec aged = @samples
   proof survivors_stay_true(old @samples, aged, sampled.values, @order)
-  proof aging_keeps_room(old @samples, aged, batch_number, old_gap)
+  proof aging_keeps_bands(old @samples, aged, batch_number)
+  proof if @only_added { aging_keeps_room(old @samples, aged, batch_number, old_gap) }
 
   @order.sort(edit @pending)
   samples = merged(replace(edit @samples, []), @pending, @order, sampled, proof_only(old_gap))
   proof reordering_keeps_truth(samples, sampled.values, @pending, arrived, @order)
-  proof newcomers_have_room(aged, samples, batch_number, old_gap, widest_gap)
-  proof a_batch_stays_light(
-    old @samples,
-    aged,
-    samples,
-    old_count,
-    batch_number,
-    batch_size,
-    old_gap,
-  )
+  proof newcomers_have_bands(aged, samples, old_gap)
+  proof if @only_added {
+    newcomers_have_room(aged, samples, batch_number, old_gap, widest_gap)
+    a_batch_stays_light(old @samples, aged, samples, old_count, batch_number, batch_size, old_gap)
+  }
+
   prove is_ranked(samples, @count, widest_gap)
 
   // The merged samples are true of the whole stream.
@@ -191,8 +198,12 @@ fn Summary.finish_batch(edit self, take value: T, batch_size: Int) {
 
   // Dropping some leaves the rest true, and keeps what the bound on memory needs.
   proof survivors_stay_true(uncompressed, @samples, @sampled.values, @order)
-  proof survivors_have_room(uncompressed, @samples, batch_number, widest_gap)
-  proof survivors_stay_light(uncompressed, @samples, @count, batch_number, batch_size)
+  proof survivors_have_bands(uncompressed, @samples)
+  proof if @only_added {
+    survivors_have_room(uncompressed, @samples, batch_number, widest_gap)
+    survivors_stay_light(uncompressed, @samples, @count, batch_number, batch_size)
+  }
+
   @pending.clear()
 }
 
@@ -202,31 +213,85 @@ fn Summary.finish_batch(edit self, take value: T, batch_size: Int) {
 //
 // Memory keeps to its limit if the other's error is at most half of this one's.
 pub fn Summary.combine(edit self, other: Summary<T>) fails CombineError {
+  spec before = old self
+  spec total = before.stream().size + other.stream().size
+  spec is_allowed = other.error <= before.error and total <= Size.largest()
+
+  claim (fails :larger_error) == (other.error > before.error)
+  claim if fails :count_too_large { total > Size.largest() }
+  claim if before.has_order_of(other) and @order.is_consistent() { succeeds == is_allowed }
+  claim if fails or other.stream().size == 0 { identical(self, before) }
+  claim if succeeds { is_allowed and @count == total }
+  claim if succeeds and before.has_order_of(other) {
+    identical(@stream(), before.stream() + other.stream())
+  }
+
+  claim @error == before.error and @has_order_of(before)
+  claim @held() <= before.held() + other.held()
+
   if other.error > @error { fail :larger_error }
   theirs = other.all_samples()
+  proof true_samples_follow(
+    theirs,
+    other.stream(),
+    gap_limit(other.error, other.count),
+    other.order,
+  )
   if not are_comparable(theirs, @order) or not are_in_order(theirs, @order) {
     fail :different_order
   }
 
-  count = Size.of(@count + other.count) else fail :count_too_large
+  if other.count > Size.largest() - @count { fail :count_too_large }
 
   // Ending the waiting batch early would change later answers.
   if other.count == 0 { return }
 
+  spec their_gap = gap_limit(other.error, other.count)
+  spec their_stream = if @has_order_of(other) { other.stream() } else { stand_in(theirs) }
+  spec their = Source { stream: their_stream, widest_gap: their_gap }
+  proof a_stand_in_fits(theirs, other.count, their_gap, @order)
+  proof gaps_add_up(@error, @count, other.error, other.count)
+  @take_in(theirs, other.count, proof_only(their))
+}
+
+// Joins another summary's samples with this one's and its waiting batch, and drops those that are
+// no longer needed.
+fn Summary.take_in(edit self, theirs: [Sample<T>], added: Size, their: ProofOnly<Source<T>>) {
+  spec our = Source { stream: (old self).stream(), widest_gap: gap_limit(old @error, old @count) }
+
+  proved require added == their.stream.size and @count + added <= Size.largest()
+  proved require is_ranked(theirs, added, their.widest_gap) and @order.can_compare(their.stream)
+  proved require if @order.is_consistent() { describes(theirs, their.stream, @order) }
+  proved require gap_limit(@error, @count) + their.widest_gap - 1
+    <= gap_limit(@error, @count + added)
+
+  claim identical(@stream(), our.stream + their.stream)
+  claim @error == old @error and identical(@order, old @order)
+  claim @held() <= (old self).held() + theirs.size
+
+  var samples = interleaved(@all_samples(), theirs, @order, proof_only(our), their)
+  spec joined = samples
+  batch_size = whole.ceil_div(@error.units)
+  batches_before = (@count - @pending.size) / batch_size
+
+  @pending.clear()
+  @count += added
+  @sampled = proof_only(History { values: our.stream + their.stream })
+  @only_added = proof_only(false)
+  widest_gap = 2 * tolerance_of(@error, @count) + 1
+
   // The samples age as if the other's values had all been added just now, and then the batches
   // that they'd fill had passed. The other's gaps use up at most half of the room that those
   // batches make, if it has half the error, so older samples still have more room than younger.
-  spec our = Source { stream: @stream(), widest_gap: gap_limit(@error, @count) }
-  spec their = Source { stream: other.stream(), widest_gap: gap_limit(other.error, other.count) }
-  var samples = interleaved(@all_samples(), theirs, @order, proof_only(our), proof_only(their))
-  batch_size = whole.ceil_div(@error.units)
-  promote_through(edit samples, (@count - @pending.size) / batch_size, count / batch_size)
+  promote_through(edit samples, batches_before, @count / batch_size)
+  spec aged = samples
+  proof same_bounds(joined, aged, @count, our.widest_gap + their.widest_gap - 1, widest_gap)
+  proof survivors_stay_true(joined, aged, @sampled.values, @order)
 
-  @sampled = proof_only(History { values: @stream() + other.stream() })
-  @samples = compressed(samples, 2 * tolerance_of(@error, count) + 1)
+  @samples = compressed(samples, widest_gap)
+  proof survivors_stay_true(aged, @samples, @sampled.values, @order)
+  proof survivors_have_bands(aged, @samples)
   @samples.shrink_to_fit()  // There's room for all of the other's, which may be far more.
-  @pending.clear()
-  @count = count
 }
 
 // Returns how many ranks an answer may be off by, which is the error times the count, rounded down.
@@ -245,9 +310,9 @@ fn tolerance_of(error: RankError, count: Size) -> Int {
 // Returns how many values the summary holds, which is what its memory depends on.
 pub fn Summary.retained(self) -> Int {
   claim result == @samples.size + @pending.size
-  claim result < memory_limit(@error, @stream().size)
+  claim if @was_only_added_to() { result < memory_limit(@error, @stream().size) }
 
-  proof @holds_few_samples()
+  proof if @only_added { @holds_few_samples() }
   @samples.size + @pending.size
 }
 
@@ -352,11 +417,13 @@ pub fn Summary.partition(self, parts: PartCount) -> List<T>? {
 // never changes a later answer.
 fn Summary.all_samples(self) -> List<Sample<T>> {
   claim @is_covered_by(result)
+  claim result.size == @samples.size + @pending.size and have_bands(result)
 
   var batch = copy @pending
   @order.sort(edit batch)
   samples = merged(@samples, batch, @order, @sampled, proof_only(gap_limit(@error, @count)))
   proof reordering_keeps_truth(samples, @sampled.values, batch, @pending, @order)
+  proof newcomers_have_bands(@samples, samples, gap_limit(@error, @count))
   samples
 }
 
@@ -391,8 +458,15 @@ fn rank_at(part: Int, parts: Int, count: Size) -> Size {
 
 // The claims above are written in terms of these definitions, which are never compiled.
 
-// Every value that has been added, as it came.
+// Every value that has been added or taken in, as it came. For the values that came from a
+// snapshot, or from a summary with another order, it has a stand-in that fits their samples.
 pub spec fn Summary.stream(self) -> [T] { @sampled.values + @pending }
+
+// What `retained` returns.
+pub spec fn Summary.held(self) -> Int { @samples.size + @pending.size }
+
+pub spec fn Summary.was_only_added_to(self) -> Bool { @only_added }
+pub spec fn Summary.has_order_of(self, other: Summary<T>) -> Bool { identical(@order, other.order) }
 
 // The error times the count, rounded down.
 pub spec fn allowed_error(error: RankError, count: Int) -> Int {

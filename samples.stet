@@ -4,10 +4,11 @@
 // gap between two neighbors runs from the first one's `min_rank` to the second one's `max_rank`.
 // An answer that's read from the list is off by at most half of its widest gap.
 
-part proofs/merging, proofs/reading
+part proofs/merging, proofs/reading, proofs/standing_in
 
 import ./bands {
-  band_limit, comes_from, is_no_heavier, weighing_a_moved_sample, weighing_a_new_sample,
+  band_limit, comes_from, floor_of, have_bands, is_no_heavier, weighing_a_moved_sample,
+  weighing_a_new_sample,
 }
 import ./order { History, Order }
 
@@ -29,6 +30,7 @@ internal fn merged<T: Owned + Copy>(
   proved require is_ranked(samples, seen.values.size, widest_gap)
   proved require seen.values.size + batch.size <= Size.largest()
 
+  claim result.size == (old samples).size + batch.size
   claim is_ranked(result, seen.values.size + batch.size, widest_gap)
   claim if order.is_consistent()
       and describes(old samples, seen.values, order)
@@ -143,10 +145,15 @@ pub fn estimate_below<T: Owned + Copy>(
 }
 
 pub fn are_comparable<T: Owned + Copy>(samples: [Sample<T>], order: Order<T>) -> Bool {
+  claim result == every sample in samples { order.at_most(sample.value, sample.value) }
+
   samples.all(sample => order.at_most(sample.value, sample.value))
 }
 
 pub fn are_in_order<T: Owned + Copy>(samples: [Sample<T>], order: Order<T>) -> Bool {
+  claim result
+    == every i in 1..samples.size { order.at_most(samples[i - 1].value, samples[i].value) }
+
   for i in 1..samples.size {
     if not order.at_most(samples[i - 1].value, samples[i].value) { return false }
   }
@@ -156,9 +163,15 @@ pub fn are_in_order<T: Owned + Copy>(samples: [Sample<T>], order: Order<T>) -> B
 
 // Checks the bounds and bands of samples that came from outside.
 pub fn ranks_fit<T: Owned>(samples: [Sample<T>], count: Size, widest_gap: Int) -> Bool {
+  claim if widest_gap >= 1 {
+    result == (is_ranked(samples, count, widest_gap) and have_bands(samples))
+  }
+
   if samples.size == 0 { return count == 0 }
   if samples[0].min_rank != 1 or samples[0].max_rank != 1 { return false }
   for i in 1..samples.size {
+    invariant starts_well(samples[..i], widest_gap)
+
     before = samples[i - 1]
     sample = samples[i]
     if sample.min_rank <= before.min_rank or sample.max_rank <= before.max_rank { return false }
@@ -213,6 +226,16 @@ pub spec fn describes<T: Owned + Copy>(samples: [Sample<T>], stream: [T], order:
       if a.min_rank <= b.min_rank { order.at_most(a.value, b.value) }
     }
   }
+}
+
+// Each value can be compared, and is at most the next.
+pub spec fn follow<T: Owned + Copy>(samples: [Sample<T>], order: Order<T>) -> Bool {
+  (every sample in samples { order.at_most(sample.value, sample.value) })
+    and every i in 1..samples.size { order.at_most(samples[i - 1].value, samples[i].value) }
+}
+
+pub spec fn is_held<T: Owned + Copy>(samples: [Sample<T>], value: T) -> Bool {
+  any sample in samples { identical(sample.value, value) }
 }
 
 // The rank is past the middle of the gap before this sample, and not past that of the gap after it.

@@ -70,5 +70,15 @@ pub fn Summary.restore_ordered_by(
     fail :ranks_do_not_fit
   }
 
-  Summary { error, count, order, samples, pending, sampled: proof_only(History { values: [] }) }
+  proof a_stand_in_fits(samples, sampled_count, gap_limit(error, sampled_count), order)
+  spec made_up = History { values: stand_in(samples) }
+  Summary {
+    error,
+    count,
+    order,
+    samples,
+    pending,
+    sampled: proof_only(made_up),
+    only_added: proof_only(false),
+  }
 }

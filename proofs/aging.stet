@@ -72,3 +72,27 @@ pub proof fn survivors_have_room<T: Owned>(
 
   claim have_room(after, batches, widest_gap)
 }
+
+// Even in a summary whose memory isn't limited, no band leaves its range.
+pub proof fn aging_keeps_bands<T: Owned>(
+  before: [Sample<T>],
+  after: [Sample<T>],
+  batch_number: Size,
+) {
+  require batch_number > 0, have_aged(before, after, batch_number), have_bands(before)
+  claim have_bands(after)
+}
+
+pub proof fn newcomers_have_bands<T: Owned>(before: [Sample<T>], after: [Sample<T>], gap: Int) {
+  require have_bands(before), every sample in after { comes_from(sample, before, gap) }
+  claim have_bands(after)
+}
+
+pub proof fn survivors_have_bands<T: Owned>(before: [Sample<T>], after: [Sample<T>]) {
+  require have_bands(before)
+  require every sample in after {
+    any other in before { identical(other, sample) }
+  }
+
+  claim have_bands(after)
+}

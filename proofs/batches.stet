@@ -12,15 +12,17 @@ proof fn a_batch_widens_gaps(error: RankError, before: Int) {
   spec batch_size = values_per_rank(error)
   spec after = before + batch_size
 
-  require before >= 0, before % batch_size == 0
+  require before >= 0
 
-  claim after % batch_size == 0 and after / batch_size == before / batch_size + 1
+  claim after % batch_size == before % batch_size and after / batch_size == before / batch_size + 1
   claim gap_limit(error, after) >= gap_limit(error, before) + 2
 }
 
 proof fn Summary.holds_few_samples(self) {
   spec batch_size = values_per_rank(@error)
   spec allowed = allowed_error(@error, @count)
+
+  require @was_only_added_to()
 
   claim @samples.size <= 6 * batch_size * (allowed.bit_width() + 1)
 
