@@ -7,30 +7,53 @@
 // covers the whole package. It's here because in quantiles.stet it would bind importers too.
 must only panic explicitly
 
-import ./quantiles { Fraction, PartCount, RankError, Summary }
+import ./quantiles { Fraction, PartCount, RankError, Snapshot, Summary }
 
 pub data Questions { low: Fraction, high: Fraction, many: List<Fraction>, parts: PartCount }
 
-pub fn use_with_ints(error: RankError, value: Int, questions: Questions) {
-  use(Summary<Int>.new(error), Summary<Int>.new(error), value, questions)
+pub fn use_with_ints(error: RankError, saved: Snapshot<Int>, value: Int, questions: Questions) {
+  use_with_usual_order(error, saved, value, questions)
 }
 
-pub fn use_with_floats(error: RankError, value: F64, questions: Questions) {
-  use(Summary<F64>.new(error), Summary<F64>.new(error), value, questions)
+pub fn use_with_floats(error: RankError, saved: Snapshot<F64>, value: F64, questions: Questions) {
+  use_with_usual_order(error, saved, value, questions)
 }
 
-pub fn use_with_texts(error: RankError, value: Text, questions: Questions) {
-  use(Summary<Text>.new(error), Summary<Text>.new(error), value, questions)
+pub fn use_with_texts(error: RankError, saved: Snapshot<Text>, value: Text, questions: Questions) {
+  use_with_usual_order(error, saved, value, questions)
+}
+
+fn use_with_usual_order<T: Owned + Copy + Ordered>(
+  error: RankError,
+  saved: Snapshot<T>,
+  value: T,
+  questions: Questions,
+) {
+  claim never panics
+  claim terminates
+
+  summary = Summary<T>.new(error)
+  spec other = Summary<T>.new(saved.error)
+  restored = Summary<T>.restore(saved) catch _ { return }
+
+  // It's restored as `restore_ordered_by` claims.
+  prove restored.is_restored_from(saved)
+
+  // All of these have the usual order, so `combine` joins their streams.
+  prove summary.has_order_of(other) and summary.has_order_of(restored)
+  use(summary, restored, value, questions)
 }
 
 // A list of pairs can be any order on the values that a stream has, with ties, or no order at all.
-pub fn use_with_any_order(error: RankError, pairs: [(Int, Int)], value: Int, questions: Questions) {
-  use(
-    Summary<Int>.ordered_by(error, is_listed(pairs, _, _)),
-    Summary<Int>.new(error),
-    value,
-    questions,
-  )
+pub fn use_with_any_order(
+  error: RankError,
+  pairs: [(Int, Int)],
+  saved: Snapshot<Int>,
+  value: Int,
+  questions: Questions,
+) {
+  restored = Summary<Int>.restore_ordered_by(saved, is_listed(pairs, _, _)) catch _ { return }
+  use(Summary<Int>.ordered_by(error, is_listed(pairs, _, _)), restored, value, questions)
 }
 
 fn is_listed(pairs: [(Int, Int)], a: Int, b: Int) -> Bool { pairs.has((a, b)) }
@@ -42,7 +65,7 @@ pub fn use_near(number: F64) {
   _ = (Fraction.near(number), RankError.near(number))
 }
 
-// This is proved for any summary, and not just the empty ones above.
+// This is proved for any two summaries, and not just the ones above.
 fn use<T: Owned + Copy>(
   take summary: Summary<T>,
   other: Summary<T>,
@@ -55,10 +78,11 @@ fn use<T: Owned + Copy>(
 
   Questions { low, high, many, parts } = questions
   _ = (summary.min(), summary.max(), summary.quantile(low), summary.quantiles(many))
-  _ = (summary.partition(parts), summary.tolerance(), summary.retained())
+  _ = (summary.partition(parts), summary.tolerance(), summary.retained(), summary.snapshot())
 
-  // Without this, the law would only be proved for Int.
+  // Without these, the laws would only be proved for Int.
   proof summary.higher_quantile_is_never_lower(low, high)
+  proof summary.restoring_gives_it_back()
 
   _ = summary.rank(value) catch _ {}
   summary.combine(other) catch _ {}

@@ -246,10 +246,8 @@ pub fn Summary.combine(edit self, other: Summary<T>) fails CombineError {
   // Ending the waiting batch early would change later answers.
   if other.count == 0 { return }
 
-  spec their_gap = gap_limit(other.error, other.count)
-  spec their_stream = if @has_order_of(other) { other.stream() } else { stand_in(theirs) }
-  spec their = Source { stream: their_stream, widest_gap: their_gap }
-  proof a_stand_in_fits(theirs, other.count, their_gap, @order)
+  spec their = @source_for(other, theirs)
+  proof @source_fits(other, theirs)
   proof gaps_add_up(@error, @count, other.error, other.count)
   @take_in(theirs, other.count, proof_only(their))
 }

@@ -33,6 +33,15 @@ RestoreError is Shown {
 
 // Returns the summary as plain data. It can be written as JSON if the values can.
 pub fn Summary.snapshot(self) -> Snapshot<T> {
+  claim @is_saved_as(result)
+  claim if @order.is_consistent() { result.is_sound(@order) }
+
+  proof true_samples_follow(
+    @samples,
+    @sampled.values,
+    gap_limit(@error, @sampled.values.size),
+    @order,
+  )
   Snapshot {
     version: snapshot_version,
     error: @error,
@@ -42,7 +51,8 @@ pub fn Summary.snapshot(self) -> Snapshot<T> {
   }
 }
 
-// Returns the summary that a snapshot was taken of, which ordered values as `<` does.
+// Returns the summary that a snapshot was taken of, which ordered values as `<` does. Its claims
+// are in proved.stet, since the prover gets stuck on them here in a program that never calls it.
 pub fn Summary.restore<T: Owned + Copy + Ordered>(take snapshot: Snapshot<T>) -> Summary<T>
     fails RestoreError {
   Summary.restore_ordered_by(snapshot, natural_order)
@@ -54,6 +64,12 @@ pub fn Summary.restore_ordered_by(
   take snapshot: Snapshot<T>,
   take at_most: fn(T, T) -> Bool,
 ) -> Summary<T> fails RestoreError {
+  claim never panics
+  claim terminates
+  claim succeeds == (old snapshot).is_sound(Order { at_most: old at_most })
+  claim if succeeds { result.is_restored_from(old snapshot) }
+  claim if succeeds { identical(result.order.at_most, old at_most) }
+
   Snapshot { version, error, count, samples, pending } = take snapshot
   order = Order { at_most }
   if version != snapshot_version { fail :unknown_version(version) }
@@ -80,5 +96,45 @@ pub fn Summary.restore_ordered_by(
     pending,
     sampled: proof_only(made_up),
     only_added: proof_only(false),
+  }
+}
+
+// The claims above are written in terms of these definitions, which are never compiled.
+
+// Some summary with this order could have given the snapshot's values and ranks.
+spec fn Snapshot.is_sound<T: Owned + Copy>(self, order: Order<T>) -> Bool {
+  sampled = @count - @pending.size
+  @version == 1
+    and follow(@samples, order)
+    and order.can_compare(@pending)
+    and @pending.size < values_per_rank(@error)
+    and sampled >= 0
+    and is_ranked(@samples, sampled, gap_limit(@error, sampled))
+    and have_bands(@samples)
+}
+
+pub spec fn Summary.is_saved_as(self, snapshot: Snapshot<T>) -> Bool {
+  snapshot.version == 1
+    and snapshot.error == @error
+    and snapshot.count == @count
+    and identical(snapshot.samples, @samples)
+    and identical(snapshot.pending, @pending)
+}
+
+// Each answer is a value from the stream, so it's one that the snapshot held.
+pub spec fn Summary.is_restored_from(self, snapshot: Snapshot<T>) -> Bool {
+  @is_saved_as(snapshot) and every value in @stream() {
+    is_held(snapshot.samples, value) or appears_in(snapshot.pending, value)
+  }
+}
+
+// Two summaries are the same in every field that code can read, so no call can tell them apart.
+pub spec fn Summary.acts_like(self, other: Summary<T>) -> Bool {
+  identical(self, Summary { ..other, sampled: @sampled, only_added: @only_added })
+}
+
+pub proof fn Summary.restoring_gives_it_back(self) {
+  claim if @order.is_consistent() {
+    @acts_like(Summary.restore_ordered_by(@snapshot(), @order.at_most))
   }
 }
