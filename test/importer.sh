@@ -64,11 +64,37 @@ medium
 7
 END
 
+# Their own types and orders can be combined and saved, and so can a type that JSON can't write.
+cat > src/main.stet <<'END'
+import json { Json }
+import me/quantiles { Snapshot, Summary }
+
+data Rectangle is Json { width: Int, height: Int }
+
+fn is_no_larger(a: Rectangle, b: Rectangle) -> Bool { a.width * a.height <= b.width * b.height }
+
+fn main() {
+  var waits = Summary<Duration>.new(0.1)
+  waits.add(5ms)
+  waits.combine(Summary<Duration>.restore(waits.snapshot()))
+
+  var shapes = Summary<Rectangle>.ordered_by(0.1, is_no_larger)
+  shapes.add(Rectangle { width: 2, height: 3 })
+  saved = json.decode<Snapshot<Rectangle>>(json.encode(shapes.snapshot()))
+  shapes.combine(Summary<Rectangle>.restore_ordered_by(saved, is_no_larger))
+  Console.print("{waits.count} {shapes.count}")
+}
+END
+
+stet prove --thorough
+stet run > printed.txt
+echo '2 2' | diff - printed.txt
+
 # A server can share a summary between tasks, and prove that its own calls of it never panic.
 cat > src/main.stet <<'END'
 must only panic explicitly
 
-import me/quantiles { Summary }
+import me/quantiles { Snapshot, Summary }
 import tasks
 
 shared type Monitor { latency_ms: Summary<u32> }
@@ -79,20 +105,30 @@ fn Monitor.record(edit self, ms: u32) {
   if @latency_ms.count < Size.largest() { @latency_ms.add(ms) catch _ {} }
 }
 
+fn Monitor.receive(edit self, snapshot: Snapshot<u32>) -> Bool {
+  claim never panics
+
+  @latency_ms.combine(Summary<u32>.restore(snapshot)) catch _ { return false }
+  true
+}
+
 fn Monitor.report(self) -> (Int, u32?) {
   claim never panics
 
   (@latency_ms.count, @latency_ms.quantile(0.5))
 }
 
-shared port Latency = Monitor { record, report }
+shared port Latency = Monitor { record, receive, report }
 
 fn main() {
   monitor = Monitor { latency_ms: Summary<u32>.new(0.01) }
   with Latency = take monitor {
     _ = tasks.map([u32(10), 20, 30], max_tasks: 3, ms => {
+      var one = Summary<u32>.new(0.005)
+      one.add(ms)
       for _ in 0..1000 {
         Latency.record(ms)
+        _ = Latency.receive(one.snapshot())
         _ = tasks.sleep(1us)
       }
     })
@@ -105,7 +141,7 @@ END
 
 stet prove --thorough
 stet run > printed.txt
-echo '3000 20' | diff - printed.txt
+echo '6000 20' | diff - printed.txt
 
 # Each example in the README is a program too.
 examples=$(grep -c '^```stet$' "$package/README.md")
