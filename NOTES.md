@@ -29,5 +29,5 @@ None.
 - The order and grouping in which summaries are combined may change an answer, within the error.
 - A summary shows its order by all the values that it holds, however few. One that's ordered highest first is refused as soon as it has two different values, and so is one that holds a value that the receiver can't compare.
 - If there are several reasons to refuse a summary, the one that's given is the first of these: its error, its order, the count.
-- A snapshot of an unknown version is refused as that, whatever else is wrong with it. But JSON that doesn't have a snapshot's fields and types fails earlier, when it's decoded.
+- A snapshot of an unknown version is refused as that, whatever else is wrong with it.
 - A snapshot is refused if it has a whole batch of values waiting, or a sample's band is out of range, since no summary writes either. The reason is the one for ranks that don't fit.

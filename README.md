@@ -1,5 +1,5 @@
 # quantiles
-A Greenwald-Khanna summary. It keeps a small sample of a stream that's too long to store, and from that says which value lies at a quantile, how many values are below another, and where to cut the data into equal parts. You choose the error, and it holds for every answer, whatever order the values arrive in.
+A Greenwald-Khanna summary. It keeps a small sample of a stream that's too long to store, and from that says which value lies at a quantile, how many values are below another, and where to cut the data into equal parts. You choose the error, and it holds for every answer, whatever order the values arrive in. Summaries can be combined, and saved or sent as JSON.
 
 Add this folder to a project with `stet add DIR me/quantiles`, and then:
 
@@ -46,6 +46,9 @@ demo/main.stet is a longer program, which tracks latency and splits a table.
 | `min()`, `max()`, `count` | These are exact. |
 | `tolerance()` | Returns how many ranks an answer may be off by, which is ⌊error × count⌋. |
 | `retained()` | Returns how many values the summary holds. |
+| `combine(other)` | Takes in another summary, and then stands for both streams. If it fails, with a `CombineError`, it changes nothing. |
+| `snapshot()` | Returns the summary as plain data, which is a `Snapshot<T>`. |
+| `Summary<T>.restore(snapshot)`, `Summary<T>.restore_ordered_by(snapshot, at_most)` | Return the summary that gave a snapshot, with the usual order or your own. They may fail with a `RestoreError`. |
 
 The calls that return values return none if the stream is empty. Queries only read the summary.
 
@@ -55,24 +58,89 @@ The error and the fractions are decimals with nine places, so literals such as `
 
 **Equal values share a range of ranks,** and an answer is right if any of those is close enough. A cut can't separate them, so heavy duplication makes parts uneven and can repeat a cut. If you don't want empty parts, drop each cut that ties with the one before it or with `max()`. With distinct values, a part's size is within twice the tolerance of an equal share, rounded up or down. So choose an error that's well below 1 / (2 × parts), or even distinct values can repeat a cut.
 
+## Combining
+Here three servers each send a summary as JSON, and a monitor finds p99 over them all:
+
+```stet
+import json
+import me/quantiles { Snapshot, Summary }
+
+fn report_from(server: Int) -> Text {
+  var latency = Summary<Int>.new(0.0005)  // Half the monitor's error keeps the monitor small.
+  for i in 0..100_000 { latency.add(server + 3 * i) }
+  json.encode(latency.snapshot())
+}
+
+fn main() {
+  var fleet = Summary<Int>.new(0.001)
+  for server in 1..=3 {
+    snapshot = json.decode<Snapshot<Int>>(report_from(server))
+    fleet.combine(Summary<Int>.restore(snapshot))
+  }
+
+  p99 = fleet.quantile(0.99) else return
+  Console.print("p99 of {fleet.count} is {p99}")  // 297000, give or take 300
+}
+```
+
+The receiver keeps its error and its order, and can go on adding and combining. However the values were split and grouped, each answer is within its error of sorting them all. The other summary is unchanged. It's refused with:
+- `:larger_error` if its error is larger than the receiver's, even if it's empty.
+- `:different_order` if the values that it holds show that it doesn't follow the receiver's order.
+- `:count_too_large` if the count would pass 2^56.
+
+**Using the same order is your duty,** when you combine and when you restore. It can't be fully checked, since two orders may agree on the values that are held and differ on those that were dropped.
+
+**Give each level at least twice the error of the one that it takes in.** Start from the error that you want at the top, and halve it on the way down:
+
+| Level | Takes in | Error |
+|-|-|-|
+| Day | Hours | 0.001 |
+| Hour | Servers | 0.0005 |
+| Server | Values | 0.00025 |
+
+If everything that a summary takes in has at most half its error, it keeps to the usual limit on memory, however many there are and whatever is added between. With closer errors the answers are just as accurate, but **it may grow with the number combined.** That's the one exception to the limit. For example, a summary with an error of 0.01 held 60,000 values after taking in 2,000 others of 100 random values and the same error. When they had half the error, it held about 100. Combining never leaves more values held than the two held between them.
+
+## Saving
+A restored summary answers exactly as the original does, and goes on doing so when both get the same values and summaries. A snapshot can be written as JSON whenever its values can. Other types, such as Duration, can still be summarized and combined.
+
+A snapshot has a format `version`, which is 1, the `error`, the `count`, and the values that the summary holds, as `samples` and `pending`. It doesn't have the order, so pass your own again to `restore_ordered_by`.
+
+Restoring is safe for a snapshot from anywhere. It always ends, never panics, and refuses one with:
+- `:unknown_version(n)` if its version isn't 1.
+- `:incomparable` if a value can't be compared, such as a NaN.
+- `:out_of_order` if its samples' values are out of order.
+- `:ranks_do_not_fit` if its ranks don't fit each other, the count or the error.
+
+JSON that isn't shaped like a snapshot, or has a number that's out of its type's range, such as an error of 0 or a negative count, fails earlier, in `json.decode`.
+
+**An edit that leaves a snapshot consistent can't be noticed,** and may make its answers wrong, so sign or checksum one that you need to trust. Even then, the restored summary never panics short of the count's limit, and returns only values that the snapshot held or that came later.
+
 ## Costs
-The summary holds O(log(error × count) / error) values, and usually far fewer than the limit that's proved below. For 268 million Ints and an error of 0.01, it held at most about 200 when they came sorted or scattered, and about 1,200 when they came from both ends toward the middle. Adding one took 20 to 60 ns, and 200 ns in that last order.
+Apart from that exception for close errors, the summary holds O(log(error × count) / error) values, and usually far fewer than the limit that's proved below. For 268 million Ints and an error of 0.01, it held at most about 200 when they came sorted or scattered, and about 1,200 when they came from both ends toward the middle. Adding one took 20 to 60 ns, and 200 ns in that last order.
 
 Values wait in a batch of up to 1 / error. `rank` scans that batch. The queries that return values sort a copy of it and copy the samples, so ask for many quantiles in one call.
 
+The time to combine, save or restore follows what the summaries hold, and not their counts. Each `combine` takes a few passes over both.
+
 ## What's proved
-For a stream of any length and arrival order:
+For a stream of any length and arrival order, whether it went to one summary or was split among several with the same order and combined in any grouping:
 - Each quantile, cut and rank is within `tolerance()` ranks of what sorting the stream would give.
 - Each value that's returned was added. The minimum, the maximum and the count are exact, and so are quantiles 0 and 1.
 - A higher quantile is never a lower value, whether you ask in two calls of `quantile` or one of `quantiles`. The cuts that `partition` returns are in order.
 - A rank is never negative, or more than the count.
 - A query returns none only if the stream is empty. `add` and `rank` refuse only a value that isn't `<=` itself, and that changes nothing.
-- The samples and the waiting batch, which `retained()` counts, hold fewer than ⌈1 / error⌉ × (6 × b + 7) values, where b is the number of binary digits in `tolerance()`. For 268 million values and an error of 0.01, that's 13,900.
+- In a summary that was only ever added to, the samples and the waiting batch, which `retained()` counts, hold fewer than ⌈1 / error⌉ × (6 × b + 7) values, where b is the number of binary digits in `tolerance()`. For 268 million values and an error of 0.01, that's 13,900.
 - Every call ends, and none whose arguments are in range panics before the count passes 2^56. So no index or sum of ranks goes out of range.
+
+For combining and saving:
+- `combine` accepts a summary with the same order exactly when its error is no larger and the count stays within 2^56. A refusal changes nothing, and nor does taking in an empty summary. The receiver keeps its error and its order, and holds no more values than the two did.
+- A summary's snapshot is always accepted with the same order, and gives a summary that's the same in every field. So no later call can tell the two apart.
+- Restoring ends and never panics, for any snapshot. It accepts only those with version 1 whose values and ranks fit. The summary that it gives returns only values that the snapshot held or that came later, and its calls end and don't panic, as above.
 
 ### Where the proofs stop
 - They're checked for Int, F64 and Text in their usual order, and for Ints in any order that's given as a table. The code is the same for other types and orders, but those are only tested.
-- The first three lines need a consistent order, which is one that's transitive and can compare any two values. The usual orders are proved to be. Nothing checks that yours is, and the answers mean little if it isn't.
+- The first three lines need a consistent order. So do those on accepting a summary or its own snapshot, and on which values a restored summary returns. That's one that's transitive and can compare any two values. The usual orders are proved to be. Nothing checks that yours is, and the answers mean little if it isn't.
+- The proofs can't see the stream behind a snapshot, so they measure a restored summary against a made-up one that fits the snapshot. That it's accurate for the real stream follows from its being the same as the original. A summary with another order that isn't refused gets a made-up stream too, and there the answers mean little.
 - A comparison of your own may panic or never end, and any call may run out of memory.
 - The count's limit is checked at run time, and `add` panics there.
 - The bound on memory counts values, and not bytes.
@@ -81,7 +149,9 @@ For a stream of any length and arrival order:
 ## What's only tested
 - That the summary holds nothing that `retained()` leaves out. One test weighs a copy of it, and streams of 8 million values run under a limit on the heap.
 - That it stays well below the proved limit, for ten arrival orders and against an adversary who can see the samples.
+- The limit on memory for a summary that takes in others with half its error, for the same orders and adversary, and for one count of 2^56.
+- That a snapshot comes back from JSON unchanged, which reason is given for refusing one, and that `combine` refuses a summary whose values show another order.
 - That importing the package gives a program nothing to prove, even with a comparison that can overflow or panic. test/importer.sh builds one, a server's shared summary with `claim never panics`, and the examples above.
 - Rounding a float with `near`, the sizes of parts, and the way to get no empty ones.
 
-The tests also compare every kind of answer with sorting the whole stream.
+The tests also compare every kind of answer with sorting the whole stream, after any mix of adding and combining. test/fleet.stet sends 200 servers' summaries through JSON.
