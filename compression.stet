@@ -43,7 +43,6 @@ fn band_after(start: Int, from: Size, to: Size) -> Int {
 
   var band = start, now: Int = from
   while now >> band < to >> band {
-    invariant start <= band < band_limit and 0 <= now <= Size.largest()
     decreases band_limit - band
 
     // This is the next multiple of 2^band.
@@ -76,8 +75,6 @@ pub fn compressed<T: Owned>(take samples: List<Sample<T>>, widest_gap: Int) -> L
     invariant every sample in kept {
       any other in all { identical(other, sample) }
     }
-
-    invariant kept.size <= at
 
     // Nothing that's kept so far could be dropped.
     invariant if was_ranked { is_compact(kept, widest_gap) }

@@ -421,7 +421,6 @@ fn Summary.all_samples(self) -> List<Sample<T>> {
   @order.sort(edit batch)
   samples = merged(@samples, batch, @order, @sampled, proof_only(gap_limit(@error, @count)))
   proof reordering_keeps_truth(samples, @sampled.values, batch, @pending, @order)
-  proof newcomers_have_bands(@samples, samples, gap_limit(@error, @count))
   samples
 }
 

@@ -36,12 +36,6 @@ pub fn Summary.snapshot(self) -> Snapshot<T> {
   claim @is_saved_as(result)
   claim if @order.is_consistent() { result.is_sound(@order) }
 
-  proof true_samples_follow(
-    @samples,
-    @sampled.values,
-    gap_limit(@error, @sampled.values.size),
-    @order,
-  )
   Snapshot {
     version: snapshot_version,
     error: @error,

@@ -23,7 +23,6 @@ proof fn Summary.source_fits(self, other: Summary<T>, theirs: [Sample<T>]) {
     same_order_same_truth(theirs, stream, other.order, @order)
   } else {
     a_stand_in_fits(theirs, other.count, gap_limit(other.error, other.count), @order)
-    prove identical(stream, stand_in(theirs))
   }
 }
 

@@ -80,6 +80,7 @@ pub proof fn a_stand_in_fits<T: Owned + Copy>(
 
   a_stand_in_has_the_samples(samples)
   if order.is_consistent() {
+    // The stand-in is sorted, and has each sample at its `min_rank`.
     order_spreads(samples, samples.size, order)
     a_stand_in_is_sorted(samples, order)
     prove every sample in samples { is_true_of(sample, stream, order) } by {
