@@ -1,10 +1,10 @@
 # Notes
 
 ## Open questions about the spec
-None.
+- Is it right to refuse a smaller error that a summary can no longer meet? The ticket on changing the error asks for finer percentiles from an existing summary, but the values that it has dropped can't be brought back, so its answers would break rule 1. Rule 1 wins, and that change is refused. So a summary that has been running for long can seldom be made much finer. The other choice is an error that only covers later values, and then `tolerance()` wouldn't be the error times the count.
 
 ## Rules that must always hold
-1. A quantile, a rank or a cut is never further from what sorting the whole stream would give than the error that I chose, whatever order my values came in.
+1. A quantile, a rank or a cut is never further from what sorting the whole stream would give than the error that I chose, whatever order my values came in. If I've changed the error, the new one covers the earlier values too.
 2. Every value that I get back is one that I put in.
 3. The minimum, the maximum and the count are exact.
 4. Asking for a higher quantile never gives me a lower value.
@@ -12,9 +12,12 @@ None.
 6. A value that can't be compared, such as NaN, never spoils my other answers. If I bring my own comparison, it has to say that such a value isn't `<=` itself.
 7. However my values were split among summaries with the same order, and in whatever order and grouping I combined those, every answer is within the receiver's error of sorting them all. The other rules about answers hold too.
 8. Combining never leaves more values held than the two held between them.
-9. A restored summary answers exactly as the original does, and goes on doing so when both get the same values and summaries.
+9. A restored summary answers exactly as the original does, and goes on doing so when both get the same values, summaries and changes of error.
 10. Restoring always ends and never panics, whatever the snapshot holds. If it's accepted, the summary never panics short of the count's limit, and returns only values that the snapshot held or that came later.
 11. A refusal leaves every summary as it was.
+12. After a change of error succeeds, the summary's error is the one that I asked for, and it still stands for every value that it had, in the same order.
+13. A change of error never leaves more values held than before. If it at least doubles the error, the summary is at once within the limit on memory for the new one, even if it had grown by combining.
+14. Giving a summary the error that it already has changes no answer, now or later.
 
 ## Other rules
 - Quantile q of n values means rank ⌈q × n⌉, counting from 1, and quantile 0 means rank 1. So the median of 1, 2, 3, 4 is 2.
@@ -31,3 +34,5 @@ None.
 - If there are several reasons to refuse a summary, the one that's given is the first of these: its error, its order, the count.
 - A snapshot of an unknown version is refused as that, whatever else is wrong with it.
 - A snapshot is refused if it has a whole batch of values waiting, or a sample's band is out of range, since no summary writes either. The reason is the one for ranks that don't fit.
+- A smaller error is accepted exactly when the ranks that the summary knows, with its waiting values counted in, are close enough for the new tolerance. Ties aren't looked at, so it may be refused even for a stream of one repeated value.
+- Any change to a different error, even a smaller one, may drop values and move an answer within the new error. So a small error that would be accepted at once may be refused after a step part of the way there.
