@@ -71,6 +71,15 @@ CombineError is Shown {
   }
 }
 
+// The failure for a change to an error that the summary's answers couldn't keep to.
+pub data ErrorTooSmall {}
+
+ErrorTooSmall is Shown {
+  fn text(self) -> Text {
+    "the summary has already dropped values that so small an error needs"
+  }
+}
+
 pub type Summary<T: Owned + Copy> {
   pub readonly error: RankError,
   // How many values have been added, here or to a summary that this one took in.
@@ -81,7 +90,7 @@ pub type Summary<T: Owned + Copy> {
   pending: List<T>,
   // All the values before those. Only the claims read this, and it takes no memory.
   sampled: ProofOnly<History<T>>,
-  // This is false once the summary has been restored, or has taken in another's values.
+  // This is false once the summary has been restored, taken in another's values or changed error.
   only_added: ProofOnly<Bool>,
 }
   claim @count == @sampled.values.size + @pending.size
@@ -250,6 +259,24 @@ pub fn Summary.combine(edit self, other: Summary<T>) fails CombineError {
   proof @source_fits(other, theirs)
   proof gaps_add_up(@error, @count, other.error, other.count)
   @take_in(theirs, other.count, proof_only(their))
+}
+
+// Gives the summary a new error, which covers the values that it already has too. A larger one is
+// always accepted, and lets it drop samples. A smaller one is refused if it has already dropped too
+// many, and that leaves the summary as it was.
+pub fn Summary.change_error(edit self, error: RankError) fails ErrorTooSmall {
+  // Ending the waiting batch early would change later answers.
+  if error == @error { return }
+
+  samples = @all_samples()
+  if not ranks_fit(samples, @count, 2 * tolerance_of(error, @count) + 1) { fail ErrorTooSmall {} }
+
+  // The bands count batches of the old size, so the samples start again in a new summary. There
+  // they're all the same age, and no band keeps one from being dropped.
+  spec source = Source { stream: @stream(), widest_gap: gap_limit(error, @count) }
+  var changed = Summary.ordered_by(error, @order.at_most)
+  changed.take_in(samples, @count, proof_only(source))
+  self = changed
 }
 
 // Joins another summary's samples with this one's and its waiting batch, and drops those that are

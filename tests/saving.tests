@@ -3,11 +3,11 @@ import json { Json }
 import quantiles { Fraction, RankError, RestoreError, Sample, Snapshot, Summary }
 import ./streams { Arrival, counting, stream_of, summary_of }
 
-fn through_json<T: Owned + Copy + Ordered + Json>(summary: Summary<T>) -> Summary<T> {
+pub fn through_json<T: Owned + Copy + Ordered + Json>(summary: Summary<T>) -> Summary<T> {
   Summary<T>.restore(json.decode<Snapshot<T>>(json.encode(summary.snapshot())))
 }
 
-fn expect_same_answers<T: Owned + Copy + Equal>(a: Summary<T>, b: Summary<T>, probes: [T]) {
+pub fn expect_same_answers<T: Owned + Copy + Equal>(a: Summary<T>, b: Summary<T>, probes: [T]) {
   expect a.error == b.error and a.count == b.count and a.retained() == b.retained()
   fractions = List.filled_by(101, i => Fraction.units(i * 10_000_000))
   expect a.quantiles(fractions) == b.quantiles(fractions)
@@ -125,9 +125,9 @@ test "version 1 is written and read like this" {
   expect_same_answers(restored, summary, counting(0, 50))
 }
 
-fn is_in_key_order(a: Text, b: Text) -> Bool { a.lower_ascii() <= b.lower_ascii() }
+pub fn is_in_key_order(a: Text, b: Text) -> Bool { a.lower_ascii() <= b.lower_ascii() }
 
-fn keys_of(words: [Text]) -> Summary<Text> {
+pub fn keys_of(words: [Text]) -> Summary<Text> {
   var keys = Summary<Text>.ordered_by(0.01, is_in_key_order)
   for word in words { keys.add(word) }
   keys
