@@ -3,7 +3,7 @@ import json
 import quantiles { CombineError, ErrorTooSmall, RankError, Snapshot, Summary }
 import ./accuracy { expect_accurate }
 import ./saving { expect_same_answers, is_in_key_order, keys_of, through_json }
-import ./streams { counting, summary_of }
+import ./streams { Arrival, counting, stream_of, summary_of }
 
 test "a larger error keeps the count and the ends, in far fewer values" {
   var summary = summary_of(0.001, counting(1, 100_000))
@@ -102,4 +102,85 @@ test "going back to a smaller error is refused once the larger has dropped value
 
   summary.change_error(0.1)
   expect summary.change_error(0.001) fails ErrorTooSmall {}
+}
+
+// Tries a change, checks what the rules say of either outcome, and returns whether it was accepted.
+fn try_changing<T: Owned + Copy + Equal>(edit summary: Summary<T>, error: RankError) -> Bool {
+  before = copy summary
+  summary.change_error(error) catch _ {
+    expect error < before.error and before.retained() < before.count
+    expect summary.snapshot() == before.snapshot()
+    return false
+  }
+
+  expect summary.error == error and summary.retained() <= before.retained()
+  true
+}
+
+test "every answer is within the error after a change in a long stream, whatever the order" {
+  stream = stream_of(each(Arrival.all), 3_000)
+  var summary = summary_of(0.02, stream[..each(49, 1_049)])
+  _ = try_changing(edit summary, each(0.002, 0.0195, 0.021, 0.04, 0.9))
+  expect_accurate(summary, stream[..summary.count], [-(1 << 50), 1 << 50])
+
+  for value in stream[summary.count..] { summary.add(value) }
+  expect_accurate(summary, stream, [-(1 << 50), 1 << 50])
+}
+
+test "every answer is within the error after any change, for every stream of six from 0 to 2" {
+  from: RankError = each(0.1, 0.2, 0.34, 0.5)
+  to: RankError = each(0.1, 0.2, 0.34, 0.5)
+  for code in 0..Int(3).pow(6) {
+    stream = List.filled_by(6, i => code / Int(3).pow(i) % 3)
+    var summary = summary_of(from, stream)
+    _ = try_changing(edit summary, to)
+    expect_accurate(summary, stream, [3])
+  }
+}
+
+type Percent = Int where 1 <= it <= 99
+type Nudge = Int where -3 <= it <= 3
+type Step = add(List<i8>) | take_in(List<i8>) | be_taken_in | change(Percent) | nudge(Nudge)
+
+fn apply(edit summary: Summary<i8>, step: Step) {
+  match step {
+    :add(values) => for value in values { summary.add(value) }
+    :take_in(values) => summary.combine(summary_of(summary.error, values))
+    :be_taken_in => {
+      var receiver = Summary<i8>.new(summary.error)
+      receiver.combine(summary)
+      summary = receiver
+    }
+    :change(percent) => _ = try_changing(edit summary, RankError.units(percent * 10_000_000))
+    // A slightly smaller error is the likeliest to be only just accepted, or only just refused.
+    :nudge(percent) => {
+      units = summary.error.units + percent * 10_000_000
+      if 0 < units < 1_000_000_000 { _ = try_changing(edit summary, RankError.units(units)) }
+    }
+  }
+}
+
+test "every answer is within the error after any steps, and a restored summary keeps up" (
+  percent: Percent,
+  steps: List<Step>,
+) {
+  var summary = Summary<i8>.new(RankError.units(percent * 10_000_000)), stream = List<i8>()
+  for step in steps {
+    var restored = through_json(summary)
+    apply(edit summary, step)
+    apply(edit restored, step)
+    if step is :add(values) | :take_in(values) { stream.extend(values) }
+
+    expect_accurate(summary, stream, [-128, 0, 127])
+    expect restored.snapshot() == summary.snapshot()
+  }
+}
+
+test "the error can be changed at the largest count" {
+  var summary = summary_of(0.01, [7])
+  for _ in 0..56 { summary.combine(summary) }
+  expect summary.change_error(0.000000001) fails ErrorTooSmall {}
+
+  expect try_changing(edit summary, each(0.02, 0.999999999))
+  expect summary.count == 1 << 56 and summary.quantile(0.5) == 7 and summary.rank(8) == 1 << 56
 }
