@@ -150,6 +150,24 @@ test "memory stays logarithmic against an adversary who sends summaries with hal
   }
 }
 
+test "memory stays logarithmic against an adversary who also raises the error a little" {
+  aim = each(Aim.all)
+  batch_size = 20
+  turns_per_change = each(1, 300)
+  var summary = summary_of(0.05, List.filled_by(batch_size, i => i))
+  for turn in 1..1024 {
+    for i, edit sample in summary.samples { sample.value = 100 * i }
+    for i in 0..batch_size {
+      summary.add(100 * target(aim, summary.samples, turn * batch_size + i) + i + 1)
+      expect summary.retained() <= room_for(summary.count, batch_size)
+    }
+
+    if turn % turns_per_change == 0 {
+      summary.change_error(RankError.units(summary.error.units + 1))
+    }
+  }
+}
+
 test "the samples age by as many batches as a summary that's taken in would fill" {
   var summary = summary_of(0.1, List.filled_by(10, i => i))
   summary.combine(summary_of(0.05, List.filled_by(10 * 511, i => i)))
