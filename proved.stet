@@ -85,6 +85,7 @@ fn use<T: Owned + Copy>(
   proof summary.restoring_gives_it_back()
 
   _ = summary.rank(value) catch _ {}
+  summary.change_error(other.error) catch _ {}
   summary.combine(other) catch _ {}
   if summary.count < Size.largest() { summary.add(value) }
 }

@@ -3,7 +3,7 @@
 
 pub module
 
-part saving, proofs/batches, proofs/joining, proofs/rising
+part saving, proofs/batches, proofs/changing, proofs/joining, proofs/rising
 
 import json { Json }
 import ./bands {
@@ -265,10 +265,24 @@ pub fn Summary.combine(edit self, other: Summary<T>) fails CombineError {
 // always accepted, and lets it drop samples. A smaller one is refused if it has already dropped too
 // many, and that leaves the summary as it was.
 pub fn Summary.change_error(edit self, error: RankError) fails ErrorTooSmall {
+  spec before = old self
+
+  claim if error < before.error {
+    succeeds == is_ranked(before.all_samples(), before.count, gap_limit(error, before.count))
+  }
+
+  claim if allowed_error(error, before.count) >= before.tolerance() { succeeds }
+  claim if error >= before.error or before.held() == before.count { succeeds }
+  claim if succeeds { @error == error }
+  claim if fails or error == before.error { identical(self, before) }
+  claim identical(@stream(), before.stream()) and @has_order_of(before)
+  claim @held() <= before.held()
+
   // Ending the waiting batch early would change later answers.
   if error == @error { return }
 
   samples = @all_samples()
+  proof close_enough_for(error, samples, @count, @error)
   if not ranks_fit(samples, @count, 2 * tolerance_of(error, @count) + 1) { fail ErrorTooSmall {} }
 
   // The bands count batches of the old size, so the samples start again in a new summary. There
