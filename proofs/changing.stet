@@ -21,6 +21,7 @@ proof fn close_enough_for<T: Owned>(
     prove every i in 0..samples.size {
       samples[i].min_rank == i + 1 and samples[i].max_rank == i + 1
     } by {
+      // The samples before this one need all the lower ranks, and those after it all the higher.
       ranks_outrun_positions(samples, old_gap, 0, i)
       ranks_outrun_positions(samples, old_gap, i, samples.size - 1)
     }

@@ -94,8 +94,10 @@ proof fn a_band_is_small<T: Owned>(
   members = samples.count(sample => sample.band == band)
   samples_need_weight(samples, samples.size, count + 1, band, space, widest_gap)
 
-  // All but three of the members need their room in weight, and there's only so much of that.
+  // All but three of the members need their room in weight.
   prove (members - 3) * space <= weight(samples, count + 1, band)
+
+  // There's only so much of that.
   prove weight(samples, count + 1, band) <= 3 * batch_size * span(band, batches)
 
   // That's at most 4.5 batches for each unit of room. A batch is at least 2, which covers the

@@ -32,6 +32,7 @@ proof fn Summary.quantiles_rise(self, samples: [Sample<T>], fractions: [Fraction
       }
     }
   } by {
+    // Any two of the values were read from the same samples.
     @readings_rise(samples, values[i], values[j], fractions[i].units, fractions[j].units, whole)
   }
 }
