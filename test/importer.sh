@@ -38,6 +38,7 @@ fn loses_or_draws(a: u8, b: u8) -> Bool { (Int(b) - Int(a)).floor_mod(3) <= 1 }
 // Makes every call, and prints the median.
 fn report<T: Owned + Copy + Shown>(take summary: Summary<T>, values: [T]) {
   for value in values { summary.add(value) }
+  summary.change_error(0.05)
   for value in values { _ = summary.rank(value) }
   _ = (summary.min(), summary.max(), summary.quantiles([0.1, 0.9]), summary.partition(4))
   _ = (summary.count, summary.tolerance(), summary.retained())
@@ -94,7 +95,7 @@ echo '2 2' | diff - printed.txt
 cat > src/main.stet <<'END'
 must only panic explicitly
 
-import me/quantiles { Snapshot, Summary }
+import me/quantiles { RankError, Snapshot, Summary }
 import tasks
 
 shared type Monitor { latency_ms: Summary<u32> }
@@ -112,13 +113,20 @@ fn Monitor.receive(edit self, snapshot: Snapshot<u32>) -> Bool {
   true
 }
 
+fn Monitor.retune(edit self, error: RankError) -> Bool {
+  claim never panics
+
+  @latency_ms.change_error(error) catch _ { return false }
+  true
+}
+
 fn Monitor.report(self) -> (Int, u32?) {
   claim never panics
 
   (@latency_ms.count, @latency_ms.quantile(0.5))
 }
 
-shared port Latency = Monitor { record, receive, report }
+shared port Latency = Monitor { record, receive, retune, report }
 
 fn main() {
   monitor = Monitor { latency_ms: Summary<u32>.new(0.01) }
@@ -129,6 +137,7 @@ fn main() {
       for _ in 0..1000 {
         Latency.record(ms)
         _ = Latency.receive(one.snapshot())
+        _ = Latency.retune(RankError.units(1_000_000 * Int(ms)))
         _ = tasks.sleep(1us)
       }
     })
