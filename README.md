@@ -1,5 +1,5 @@
 # quantiles
-A Greenwald-Khanna summary. It keeps a small sample of a stream that's too long to store, and from that says which value lies at a quantile, how many values are below another, and where to cut the data into equal parts. You choose the error, and it holds for every answer, whatever order the values arrive in. Summaries can be combined, and saved or sent as JSON.
+A Greenwald-Khanna summary. It keeps a small sample of a stream that's too long to store, and from that says which value lies at a quantile, how many values are below another, and where to cut the data into equal parts. You choose the error, and it holds for every answer, whatever order the values arrive in. Summaries can be combined, given a new error, and saved or sent as JSON.
 
 Add this folder to a project with `stet add DIR me/quantiles`, and then:
 
@@ -47,6 +47,7 @@ demo/main.stet is a longer program, which tracks latency and splits a table.
 | `tolerance()` | Returns how many ranks an answer may be off by, which is ⌊error × count⌋. |
 | `retained()` | Returns how many values the summary holds. |
 | `combine(other)` | Takes in another summary, and then stands for both streams. If it fails, with a `CombineError`, it changes nothing. |
+| `change_error(error)` | Gives the summary a new error. A smaller one may fail with `ErrorTooSmall`, and then changes nothing. |
 | `snapshot()` | Returns the summary as plain data, which is a `Snapshot<T>`. |
 | `Summary<T>.restore(snapshot)`, `Summary<T>.restore_ordered_by(snapshot, at_most)` | Return the summary that gave a snapshot, with the usual order or your own. They may fail with a `RestoreError`. |
 
@@ -84,7 +85,7 @@ fn main() {
 ```
 
 The receiver keeps its error and its order, and can go on adding and combining. However the values were split and grouped, each answer is within its error of sorting them all. The other summary is unchanged. It's refused with:
-- `:larger_error` if its error is larger than the receiver's, even if it's empty.
+- `:larger_error` if its error is larger than the receiver's, even if it's empty. To take it in, first raise the receiver's with `change_error`.
 - `:different_order` if the values that it holds show that it doesn't follow the receiver's order.
 - `:count_too_large` if the count would pass 2^56.
 
@@ -100,8 +101,30 @@ The receiver keeps its error and its order, and can go on adding and combining. 
 
 If everything that a summary takes in has at most half its error, it keeps to the usual limit on memory, however many there are and whatever is added between. With closer errors the answers are just as accurate, but **it may grow with the number combined.** That's the one exception to the limit. For example, a summary with an error of 0.01 held 60,000 values after taking in 2,000 others of 100 random values and the same error. When they had half the error, it held about 100. Combining never leaves more values held than the two held between them.
 
+## Changing the error
+```stet
+import me/quantiles { Summary }
+
+fn main() {
+  var day = Summary<Int>.new(0.001)
+  for ms in 1..=100_000 { day.add(ms) }
+
+  day.change_error(0.01)  // It's old now, and can be rougher.
+  Console.print("{day.retained()} values, within {day.tolerance()} ranks")  // Under 100, and 1000
+
+  // The values that it dropped are gone, so it can't go back.
+  day.change_error(0.001) catch reason { Console.print("{reason}") }
+}
+```
+
+The summary keeps its order, count, minimum and maximum, and never holds more values than before. The new error covers the values that it already has, and is its own from then on: in adding, on either side of combining, and in its snapshots. Giving it the error that it already has does nothing.
+
+**A larger error is always accepted.** If it's at least twice the old one, the summary is at once within the limit on memory for the new error, even if it had grown by combining. It then holds at most about 2 / error values.
+
+**A smaller error is refused, with `ErrorTooSmall`, if the summary has dropped values that it would need.** It's always accepted while the summary still holds every value, as one that's only added to does until it has 1 / error of them, or if the tolerance stays the same. After that, expect a refusal for all but a slightly smaller error. To watch a service more closely, start a second summary with the finer error, and have the first take it in afterward.
+
 ## Saving
-A restored summary answers exactly as the original does, and goes on doing so when both get the same values and summaries. A snapshot can be written as JSON whenever its values can. Other types, such as Duration, can still be summarized and combined.
+A restored summary answers exactly as the original does, and goes on doing so when both get the same values, summaries and changes of error. A snapshot can be written as JSON whenever its values can. Other types, such as Duration, can still be summarized and combined.
 
 A snapshot has a format `version`, which is 1, the `error`, the `count`, and the values that the summary holds, as `samples` and `pending`. It doesn't have the order, so pass your own again to `restore_ordered_by`.
 
@@ -120,22 +143,27 @@ Apart from that exception for close errors, the summary holds O(log(error × cou
 
 Values wait in a batch of up to 1 / error. `rank` scans that batch. The queries that return values sort a copy of it and copy the samples, so ask for many quantiles in one call.
 
-The time to combine, save or restore follows what the summaries hold, and not their counts. Each `combine` takes a few passes over both.
+The time to combine, save, restore or change the error follows what the summaries hold, and not their counts. Each `combine` takes a few passes over both.
 
 ## What's proved
-For a stream of any length and arrival order, whether it went to one summary or was split among several with the same order and combined in any grouping:
+For a stream of any length and arrival order, whether it went to one summary or was split among several with the same order and combined in any grouping, and whatever changes of error were made on the way:
 - Each quantile, cut and rank is within `tolerance()` ranks of what sorting the stream would give.
 - Each value that's returned was added. The minimum, the maximum and the count are exact, and so are quantiles 0 and 1.
 - A higher quantile is never a lower value, whether you ask in two calls of `quantile` or one of `quantiles`. The cuts that `partition` returns are in order.
 - A rank is never negative, or more than the count.
 - A query returns none only if the stream is empty. `add` and `rank` refuse only a value that isn't `<=` itself, and that changes nothing.
-- In a summary that was only ever added to, the samples and the waiting batch, which `retained()` counts, hold fewer than ⌈1 / error⌉ × (6 × b + 7) values, where b is the number of binary digits in `tolerance()`. For 268 million values and an error of 0.01, that's 13,900.
+- In a summary that was only ever added to, and kept its first error, the samples and the waiting batch, which `retained()` counts, hold fewer than ⌈1 / error⌉ × (6 × b + 7) values, where b is the number of binary digits in `tolerance()`. For 268 million values and an error of 0.01, that's 13,900.
 - Every call ends, and none whose arguments are in range panics before the count passes 2^56. So no index or sum of ranks goes out of range.
 
 For combining and saving:
 - `combine` accepts a summary with the same order exactly when its error is no larger and the count stays within 2^56. A refusal changes nothing, and nor does taking in an empty summary. The receiver keeps its error and its order, and holds no more values than the two did.
 - A summary's snapshot is always accepted with the same order, and gives a summary that's the same in every field. So no later call can tell the two apart.
 - Restoring ends and never panics, for any snapshot. It accepts only those with version 1 whose values and ranks fit. The summary that it gives returns only values that the snapshot held or that came later, and its calls end and don't panic, as above.
+
+For changing the error:
+- After a change succeeds, the summary has the error that was asked for, the same order and the same stream. It holds no more values than before.
+- A refusal changes nothing, and nor does the error that it already has.
+- A change is always accepted if the tolerance doesn't shrink, as with any larger error, or if the summary still holds every value. A smaller error is accepted exactly when no gap between the values that are held spans more than twice the new tolerance, plus one.
 
 ### Where the proofs stop
 - They're checked for Int, F64 and Text in their usual order, and for Ints in any order that's given as a table. The code is the same for other types and orders, but those are only tested.
@@ -150,8 +178,9 @@ For combining and saving:
 - That the summary holds nothing that `retained()` leaves out. One test weighs a copy of it, and streams of 8 million values run under a limit on the heap.
 - That it stays well below the proved limit, for ten arrival orders and against an adversary who can see the samples.
 - The limit on memory for a summary that takes in others with half its error, for the same orders and adversary, and for one count of 2^56.
+- The limit on memory after a change of error: at once if the error is doubled, and as more values are added, for the same orders and adversary.
 - That a snapshot comes back from JSON unchanged, which reason is given for refusing one, and that `combine` refuses a summary whose values show another order.
 - That importing the package gives a program nothing to prove, even with a comparison that can overflow or panic. test/importer.sh builds one, a server's shared summary with `claim never panics`, and the examples above.
 - Rounding a float with `near`, the sizes of parts, and the way to get no empty ones.
 
-The tests also compare every kind of answer with sorting the whole stream, after any mix of adding and combining. test/fleet.stet sends 200 servers' summaries through JSON.
+The tests also compare every kind of answer with sorting the whole stream, after any mix of adding, combining and changing the error. test/fleet.stet sends 200 servers' summaries through JSON.
