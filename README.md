@@ -149,7 +149,7 @@ The time to combine, save, restore or change the error follows what the summarie
 For a stream of any length and arrival order, whether it went to one summary or was split among several with the same order and combined in any grouping, and whatever changes of error were made on the way:
 - Each quantile, cut and rank is within `tolerance()` ranks of what sorting the stream would give.
 - Each value that's returned was added. The minimum, the maximum and the count are exact, and so are quantiles 0 and 1.
-- A higher quantile is never a lower value, whether you ask in two calls of `quantile` or one of `quantiles`. The cuts that `partition` returns are in order.
+- A higher quantile is never a lower value, whether you ask in one call of `quantiles`, or in two of `quantile` with no change to the summary between them. The cuts that `partition` returns are in order.
 - A rank is never negative, or more than the count.
 - A query returns none only if the stream is empty. `add` and `rank` refuse only a value that isn't `<=` itself, and that changes nothing.
 - In a summary that was only ever added to, and kept its first error, the samples and the waiting batch, which `retained()` counts, hold fewer than ⌈1 / error⌉ × (6 × b + 7) values, where b is the number of binary digits in `tolerance()`. For 268 million values and an error of 0.01, that's 13,900.
@@ -157,18 +157,20 @@ For a stream of any length and arrival order, whether it went to one summary or 
 
 For combining and saving:
 - `combine` accepts a summary with the same order exactly when its error is no larger and the count stays within 2^56. A refusal changes nothing, and nor does taking in an empty summary. The receiver keeps its error and its order, and holds no more values than the two did.
-- A summary's snapshot is always accepted with the same order, and gives a summary that's the same in every field. So no later call can tell the two apart.
+- Restoring a summary's snapshot with the same order gives a summary that's the same in every field, so no later call can tell the two apart. `restore_ordered_by` always accepts such a snapshot. That `restore` does is only tested.
 - Restoring ends and never panics, for any snapshot. It accepts only those with version 1 whose values and ranks fit. The summary that it gives returns only values that the snapshot held or that came later, and its calls end and don't panic, as above.
 
 For changing the error:
-- After a change succeeds, the summary has the error that was asked for, the same order and the same stream. It holds no more values than before.
-- A refusal changes nothing, and nor does the error that it already has.
-- A change is always accepted if the tolerance doesn't shrink, as with any larger error, or if the summary still holds every value. A smaller error is accepted exactly when no gap between the values that are held spans more than twice the new tolerance, plus one.
+- After a change succeeds, the summary has the error that was asked for, keeps its order, and still stands for every value that it had. It holds no more values than before.
+- A refusal changes nothing, and nor does giving a summary the error that it already has.
+- A change is always accepted if the tolerance doesn't shrink, as with any larger error, or if the summary still holds every value. A smaller error is accepted exactly when the summary knows that each value it holds is at most 2 × t + 1 ranks from the next, where t is the new tolerance.
 
 ### Where the proofs stop
 - They're checked for Int, F64 and Text in their usual order, and for Ints in any order that's given as a table. The code is the same for other types and orders, but those are only tested.
-- The first three lines need a consistent order. So do those on accepting a summary or its own snapshot, and on which values a restored summary returns. That's one that's transitive and can compare any two values. The usual orders are proved to be. Nothing checks that yours is, and the answers mean little if it isn't.
-- The proofs can't see the stream behind a snapshot, so they measure a restored summary against a made-up one that fits the snapshot. That it's accurate for the real stream follows from its being the same as the original. A summary with another order that isn't refused gets a made-up stream too, and there the answers mean little.
+- The rules on how accurate answers are, which values are returned and in what order, and when a summary or its own snapshot is accepted all need a consistent order: one that's transitive and can compare any two values. The usual orders are proved to be consistent. Nothing checks that yours is, and the answers mean little if it isn't.
+- "The same order" means the usual order on both sides, or the very same function. If `combine` accepts a summary with another function, its answers aren't proved to be accurate, and they mean little if the two orders disagree.
+- The proofs can't see the stream behind a snapshot, so they measure a restored summary against a made-up one that fits the snapshot. That it's accurate for the real stream follows from its being the same as the original.
+- The proof that every call ends and doesn't panic leaves out one case: `combine` refusing a summary for its larger error. That case is tested.
 - A comparison of your own may panic or never end, and any call may run out of memory.
 - The count's limit is checked at run time, and `add` panics there.
 - The bound on memory counts values, and not bytes.
