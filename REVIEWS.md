@@ -21,6 +21,6 @@ README.md or NOTES.md names each of these gaps, so they aren't counted as bugs. 
 ### What's called proved
 Each line was read against its claims, and three slips were tried in a scratch copy. A wrong rank in combining was caught. These two passed `stet prove --thorough`:
 - **`Summary.restore` refusing a good snapshot,** whose count is 12,345. Only `restore_ordered_by` is proved to accept one. The README now says so.
-- **`combine` panicking on a summary with a larger error** and that count. Since 0ca2bb7, `use` in proved.stet changes to the other's error just before it combines, so it never reaches that refusal. test/importer.sh does catch this slip, by its own proof for u32. The README now names the gap.
+- **`combine` panicking on a summary with a larger error** and that count. Since 0ca2bb7, `use` in proved.stet changes to the other's error just before it combines, so it never reaches that refusal, and only takes in a finer summary when that change was refused. test/importer.sh does catch this slip, by its own proof for u32. The README now names the gap.
 
 The README also now says that "the same order" means the very same function in the proofs, and that two quantiles are only proved to be in order if the summary doesn't change between the calls.
