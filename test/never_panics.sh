@@ -59,3 +59,59 @@ fn main() {
 }
 END
 done
+
+# Every call has to be proved for each kind of type, with room to spare. Stet saves a proof in
+# proofs/found/ if it took a long search, and such a proof may be lost for a type that isn't here.
+for type in Int F64 Duration Text 'List<u8>' Reading; do
+  echo "Making every call on a summary of $type"
+  start_project <<END
+must only panic explicitly
+
+import me/quantiles { Fraction, PartCount, RankError, Snapshot, Summary }
+
+pub data Reading { level: F64, place: Text }
+
+Reading is Ordered
+
+fn record(edit summary: Summary<$type>, value: $type) {
+  claim never panics
+
+  if summary.count < Size.largest() { summary.add(value) catch _ {} }
+}
+
+fn receive(edit summary: Summary<$type>, saved: Snapshot<$type>) {
+  claim never panics
+
+  summary.combine(Summary<$type>.restore(saved)) catch _ {}
+}
+
+fn retune(edit summary: Summary<$type>, error: RankError) {
+  claim never panics
+
+  summary.change_error(error) catch _ {}
+}
+
+fn ask(summary: Summary<$type>, value: $type, fraction: Fraction, parts: PartCount) {
+  claim never panics
+
+  _ = (summary.min(), summary.max(), summary.quantile(fraction), summary.quantiles([fraction]))
+  _ = (summary.partition(parts), summary.tolerance(), summary.retained(), summary.snapshot())
+  _ = summary.rank(value) catch _ {}
+}
+
+fn main() {
+  var summary = Summary<$type>.new(0.01)
+  receive(edit summary, summary.snapshot())
+  retune(edit summary, 0.1)
+  value = summary.min() else return
+  record(edit summary, value)
+  ask(summary, value, 0.5, 4)
+}
+END
+
+  stet prove --thorough
+  if [ -e proofs/found ]; then
+    echo "These proofs took a long search:" proofs/found/*
+    exit 1
+  fi
+done
