@@ -284,9 +284,19 @@ pub fn Summary.change_error(edit self, error: RankError) fails ErrorTooSmall {
   samples = @all_samples()
   proof close_enough_for(error, samples, @count, @error)
   if not ranks_fit(samples, @count, 2 * tolerance_of(error, @count) + 1) { fail ErrorTooSmall {} }
+  @start_again(samples, error)
+}
 
-  // The bands count batches of the old size, so the samples start again in a new summary. There
-  // they're all the same age, and no band keeps one from being dropped.
+// The bands count batches of the old size, so the samples start again in a new summary. There
+// they're all the same age, and no band keeps one from being dropped.
+//
+// Inside `change_error`, this would take a longer search than importers get for some types.
+fn Summary.start_again(edit self, samples: [Sample<T>], error: RankError) {
+  proved require @is_covered_by(samples) and is_ranked(samples, @count, gap_limit(error, @count))
+
+  claim @error == error and identical(@stream(), (old self).stream()) and @has_order_of(old self)
+  claim @held() <= samples.size
+
   spec source = Source { stream: @stream(), widest_gap: gap_limit(error, @count) }
   var changed = Summary.ordered_by(error, @order.at_most)
   changed.take_in(samples, @count, proof_only(source))
