@@ -170,7 +170,6 @@ For changing the error:
 - The rules on how accurate answers are, which values are returned and in what order, and when a summary or its own snapshot is accepted all need a consistent order: one that's transitive and can compare any two values. The usual orders are proved to be consistent. Nothing checks that yours is, and the answers mean little if it isn't.
 - "The same order" means the usual order on both sides, or the very same function. If `combine` accepts a summary with another function, its answers aren't proved to be accurate, and they mean little if the two orders disagree.
 - The proofs can't see the stream behind a snapshot, so they measure a restored summary against a made-up one that fits the snapshot. That it's accurate for the real stream follows from its being the same as the original.
-- The proof that every call ends and doesn't panic leaves out some calls of `combine` where the two errors differ. Those are tested, and are only proved not to panic for u32, in test/importer.sh.
 - A comparison of your own may panic or never end, and any call may run out of memory.
 - The count's limit is checked at run time, and `add` panics there.
 - The bound on memory counts values, and not bytes.

@@ -66,12 +66,7 @@ pub fn use_near(number: F64) {
 }
 
 // This is proved for any two summaries, and not just the ones above.
-fn use<T: Owned + Copy>(
-  take summary: Summary<T>,
-  other: Summary<T>,
-  value: T,
-  questions: Questions,
-) {
+fn use<T: Owned + Copy>(summary: Summary<T>, other: Summary<T>, value: T, questions: Questions) {
   // Unlike the `must` line, these cover the calls of std too.
   claim never panics
   claim terminates
@@ -85,7 +80,10 @@ fn use<T: Owned + Copy>(
   proof summary.restoring_gives_it_back()
 
   _ = summary.rank(value) catch _ {}
-  summary.change_error(other.error) catch _ {}
-  summary.combine(other) catch _ {}
-  if summary.count < Size.largest() { summary.add(value) }
+
+  // Each edit has its own copy. After another, it would only be proved for what that one leaves.
+  var changed = copy summary, combined = copy summary, added = copy summary
+  changed.change_error(other.error) catch _ {}
+  combined.combine(other) catch _ {}
+  if added.count < Size.largest() { added.add(value) }
 }
