@@ -1,0 +1,45 @@
+// Checks what happens at the count's limit, which a snapshot or combining can reach at once.
+import quantiles { Incomparable, RankError, Sample, Snapshot, Summary }
+import ./saving { through_json }
+import ./streams { counting, summary_of }
+
+// Restores a snapshot that says it has seen this many sevens.
+fn sevens(error: RankError, count: Size) -> Summary<Int> {
+  samples = List.filled_by(61, i => {
+    rank = max(count * i / 60, 1)
+    Sample<Int> { value: 7, min_rank: rank, max_rank: rank }
+  })
+
+  Summary<Int>.restore(Snapshot { version: 1, error, count, samples, pending: [] })
+}
+
+test "adding is refused once a snapshot has used up the count" {
+  var summary = summary_of(0.01, counting(1, 1_000))
+  summary.combine(sevens(0.01, (1 << 56) - 1_001))
+  summary.add(2_000)
+  expect summary.count == 1 << 56
+
+  before = summary.snapshot()
+  expect summary.add(3_000) fails _
+  expect summary.snapshot() == before and summary.min() == 1 and summary.max() == 2_000
+}
+
+test "a NaN is still refused as a NaN when the count is full" {
+  var original = summary_of(0.01, [7.0])
+  for _ in 0..56 { original.combine(original) }
+
+  var summary = each(original, through_json(original))
+  expect summary.add(8.0) fails _
+  expect summary.add(F64.nan()) fails Incomparable {}
+  expect summary.count == 1 << 56 and summary.max() == 7.0
+}
+
+test "adding goes right up to the limit, wherever in a batch that falls" {
+  room = each(0..=11)
+  var summary = sevens(0.2, (1 << 56) - room)
+  for value in 0..room { summary.add(value) }
+
+  before = summary.snapshot()
+  expect summary.add(50) fails _
+  expect summary.count == 1 << 56 and summary.snapshot() == before
+}
