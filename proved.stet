@@ -85,5 +85,5 @@ fn use<T: Owned + Copy>(summary: Summary<T>, other: Summary<T>, value: T, questi
   var changed = copy summary, combined = copy summary, added = copy summary
   changed.change_error(other.error) catch _ {}
   combined.combine(other) catch _ {}
-  if added.count < Size.largest() { added.add(value) }
+  added.add(value) catch _ {}
 }

@@ -103,7 +103,7 @@ shared type Monitor { latency_ms: Summary<u32> }
 fn Monitor.record(edit self, ms: u32) {
   claim never panics
 
-  if @latency_ms.count < Size.largest() { @latency_ms.add(ms) catch _ {} }
+  @latency_ms.add(ms) catch _ {}
 }
 
 fn Monitor.receive(edit self, snapshot: Snapshot<u32>) -> Bool {

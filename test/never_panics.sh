@@ -60,6 +60,26 @@ fn main() {
 END
 done
 
+for type in Int F64; do
+  echo "Adding to a summary of $type without looking at its count"
+  expect_release <<END
+must only panic explicitly
+
+import me/quantiles { Summary }
+
+fn record(edit summary: Summary<$type>, value: $type) {
+  claim never panics
+
+  summary.add(value) catch _ {}
+}
+
+fn main() {
+  var summary = Summary<$type>.new(0.01)
+  record(edit summary, 7)
+}
+END
+done
+
 # Every call has to be proved for each kind of type, with room to spare. Stet saves a proof in
 # proofs/found/ if it took a long search, and such a proof may be lost for a type that isn't here.
 for type in Int F64 Duration Text 'List<u8>' Reading; do
@@ -76,7 +96,7 @@ Reading is Ordered
 fn record(edit summary: Summary<$type>, value: $type) {
   claim never panics
 
-  if summary.count < Size.largest() { summary.add(value) catch _ {} }
+  summary.add(value) catch _ {}
 }
 
 fn receive(edit summary: Summary<$type>, saved: Snapshot<$type>) {
