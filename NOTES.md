@@ -13,11 +13,12 @@
 7. However my values were split among summaries with the same order, and in whatever order and grouping I combined those, every answer is within the receiver's error of sorting them all. The other rules about answers hold too.
 8. Combining never leaves more values held than the two held between them.
 9. A restored summary answers exactly as the original does, and goes on doing so when both get the same values, summaries and changes of error.
-10. Restoring always ends and never panics, whatever the snapshot holds. If it's accepted, the summary never panics short of the count's limit, and returns only values that the snapshot held or that came later.
+10. Restoring always ends and never panics, whatever the snapshot holds. If it's accepted, the summary never panics, and returns only values that the snapshot held or that came later.
 11. A refusal leaves every summary as it was.
 12. After a change of error succeeds, the summary's error is the one that I asked for, and it still stands for every value that it had, in the same order.
 13. A change of error never leaves more values held than before. If it at least doubles the error, the summary is at once within the limit on memory for the new one, even if it had grown by combining.
 14. Giving a summary the error that it already has changes no answer, now or later.
+15. Adding a value never panics, whatever the summary was restored from or has taken in, unless my own comparison does.
 
 ## Other rules
 - Quantile q of n values means rank ⌈q × n⌉, counting from 1, and quantile 0 means rank 1. So the median of 1, 2, 3, 4 is 2.

@@ -38,7 +38,7 @@ demo/main.stet is a longer program, which tracks latency and splits a table.
 ## Calls
 | Call | What it does |
 |-|-|
-| `add(value)` | Adds a value. It fails with `Incomparable` for a NaN, and then changes nothing. |
+| `add(value)` | Adds a value. It fails with `Incomparable` for a NaN, or else with `CountTooLarge` if the count is already 2^56, and then changes nothing. |
 | `quantile(q)` | Returns the value at about rank ⌈q × count⌉, counting from 1. |
 | `quantiles([q, …])` | Returns several, for little more than the cost of one. |
 | `rank(value)` | Returns about how many values are strictly below this one. It fails for a NaN. |
@@ -53,6 +53,22 @@ demo/main.stet is a longer program, which tracks latency and splits a table.
 
 The calls that return values return none if the stream is empty. Queries only read the summary.
 
+A function that passes on `add`'s failures, and lists them, says `fails Incomparable | CountTooLarge`. One that handles them tells them apart like this:
+
+```stet
+import me/quantiles { CountTooLarge, Incomparable, Summary }
+
+fn main() {
+  var latency = Summary<F64>.new(0.001)
+  latency.add(F64.nan()) catch reason {
+    match reason {
+      Incomparable(_) => Console.print("skipped a bad reading")
+      CountTooLarge(_) => Console.print("this summary is full")
+    }
+  }
+}
+```
+
 The error and the fractions are decimals with nine places, so literals such as `0.99` are exact. For a float, use `RankError.near(x)` or `Fraction.near(x)`, which return none if it's out of range. A fraction is from 0 to 1, and an error is between them. `RankError.near` rounds down, so the error is never more than you asked for, and `Fraction.near` rounds to the nearest. That can move an answer by a rank, and by one more for each two billion values, so use `partition` for exact shares such as thirds.
 
 **The error is in ranks, and not in values.** With an error of 0.01, "p99" may be anything from p98 to the maximum, so choose an error that's well below the tail that you care about.
@@ -66,6 +82,9 @@ Here three servers each send a summary as JSON, and a monitor finds p99 over the
 import json
 import me/quantiles { Snapshot, Summary }
 
+// No server handles more requests than this between two reports.
+const most_per_report = 1_000_000_000
+
 fn report_from(server: Int) -> Text {
   var latency = Summary<Int>.new(0.0005)  // Half the monitor's error keeps the monitor small.
   for i in 0..100_000 { latency.add(server + 3 * i) }
@@ -76,7 +95,12 @@ fn main() {
   var fleet = Summary<Int>.new(0.001)
   for server in 1..=3 {
     snapshot = json.decode<Snapshot<Int>>(report_from(server))
-    fleet.combine(Summary<Int>.restore(snapshot))
+    report = Summary<Int>.restore(snapshot)
+    if report.count <= most_per_report {
+      fleet.combine(report)
+    } else {
+      Log.line("left out server {server}, which says that it had {report.count} requests")
+    }
   }
 
   p99 = fleet.quantile(0.99) else return
@@ -88,6 +112,8 @@ The receiver keeps its error and its order, and can go on adding and combining. 
 - `:larger_error` if its error is larger than the receiver's, even if it's empty. To take it in, first raise the receiver's with `change_error`.
 - `:different_order` if the values that it holds show that it doesn't follow the receiver's order.
 - `:count_too_large` if the count would pass 2^56.
+
+**A sender can outweigh the others, or use up the count.** A summary weighs as much as its `count`, and a snapshot of a few KB can have any count up to 2^56. Taking in such a one lets its sender choose your quantiles, can leave no room to add or combine, and can't be undone. So before you combine, compare the other's `count` with the most that its sender could have seen, as the example does. If a sender can report many times, limit its total too.
 
 **Using the same order is your duty,** when you combine and when you restore. It can't be fully checked, since two orders may agree on the values that are held and differ on those that were dropped.
 
@@ -136,7 +162,7 @@ Restoring is safe for a snapshot from anywhere. It always ends, never panics, an
 
 JSON that isn't shaped like a snapshot, or has a number that's out of its type's range, such as an error of 0 or a negative count, fails earlier, in `json.decode`.
 
-**An edit that leaves a snapshot consistent can't be noticed,** and may make its answers wrong, so sign or checksum one that you need to trust. Even then, the restored summary never panics short of the count's limit, and returns only values that the snapshot held or that came later.
+**An edit that leaves a snapshot consistent can't be noticed,** and may make its answers wrong, so sign or checksum one that you need to trust. Even then, the restored summary never panics, and returns only values that the snapshot held or that came later. Its count may be false too, so check that before you combine it.
 
 ## Costs
 Apart from that exception for close errors, the summary holds O(log(error × count) / error) values, and usually far fewer than the limit that's proved below. For 268 million Ints and an error of 0.01, it held at most about 200 when they came sorted or scattered, and about 1,200 when they came from both ends toward the middle. Adding one took 20 to 60 ns, and 200 ns in that last order.
@@ -151,9 +177,9 @@ For a stream of any length and arrival order, whether it went to one summary or 
 - Each value that's returned was added. The minimum, the maximum and the count are exact, and so are quantiles 0 and 1.
 - A higher quantile is never a lower value, whether you ask in one call of `quantiles`, or in two of `quantile` with no change to the summary between them. The cuts that `partition` returns are in order.
 - A rank is never negative, or more than the count.
-- A query returns none only if the stream is empty. `add` and `rank` refuse only a value that isn't `<=` itself, and that changes nothing.
+- A query returns none only if the stream is empty. `add` and `rank` fail with `Incomparable` exactly when the value isn't `<=` itself. `add` refuses any other value exactly when the count is 2^56. A refusal changes nothing.
 - In a summary that was only ever added to, and kept its first error, the samples and the waiting batch, which `retained()` counts, hold fewer than ⌈1 / error⌉ × (6 × b + 7) values, where b is the number of binary digits in `tolerance()`. For 268 million values and an error of 0.01, that's 13,900.
-- Every call ends, and none whose arguments are in range panics before the count passes 2^56. So no index or sum of ranks goes out of range.
+- Every call ends, and none whose arguments are in range panics, whatever the summary's count, and whatever the two errors are in `combine`. So no index or sum of ranks goes out of range.
 
 For combining and saving:
 - `combine` accepts a summary with the same order exactly when its error is no larger and the count stays within 2^56. A refusal changes nothing, and nor does taking in an empty summary. The receiver keeps its error and its order, and holds no more values than the two did.
@@ -171,9 +197,8 @@ For changing the error:
 - "The same order" means the usual order on both sides, or the very same function. If `combine` accepts a summary with another function, its answers aren't proved to be accurate, and they mean little if the two orders disagree.
 - The proofs can't see the stream behind a snapshot, so they measure a restored summary against a made-up one that fits the snapshot. That it's accurate for the real stream follows from its being the same as the original.
 - A comparison of your own may panic or never end, and any call may run out of memory.
-- The count's limit is checked at run time, and `add` panics there.
 - The bound on memory counts values, and not bytes.
-- A module that says `must not panic` can't call `add` or `quantile`, for example, since Stet doesn't use these proofs for that line. Say `must only panic explicitly`, and put `claim never panics` on your functions that call it. One that adds has to check first that `count < Size.largest()`.
+- A module that says `must not panic` can't call `add` or `quantile`, for example, since Stet doesn't use these proofs for that line. Say `must only panic explicitly`, and put `claim never panics` on your functions that call it.
 
 ## What's only tested
 - That the summary holds nothing that `retained()` leaves out. One test weighs a copy of it, and streams of 8 million values run under a limit on the heap.
@@ -182,6 +207,7 @@ For changing the error:
 - The limit on memory after a change of error: at once if the error is doubled, and as more values are added, for the same orders and adversary.
 - That a snapshot comes back from JSON unchanged, which reason is given for refusing one, and that `combine` refuses a summary whose values show another order.
 - That importing the package gives a program nothing to prove, even with a comparison that can overflow or panic. test/importer.sh builds one, a server's shared summary with `claim never panics`, and the examples above.
+- That an importer's own `claim never panics` is proved. test/never_panics.sh tries each call for integers, floats, durations, text, bytes and a record.
 - Rounding a float with `near`, the sizes of parts, and the way to get no empty ones.
 
 The tests also compare every kind of answer with sorting the whole stream, after any mix of adding, combining and changing the error. test/fleet.stet sends 200 servers' summaries through JSON.

@@ -58,6 +58,15 @@ Incomparable is Shown {
   }
 }
 
+// The failure for adding to a summary whose count is at its limit.
+pub data CountTooLarge {}
+
+CountTooLarge is Shown {
+  fn text(self) -> Text {
+    "the summary already has 2^56 values, which is all that it can count"
+  }
+}
+
 // Why one summary can't take in another.
 pub type CombineError = larger_error | different_order | count_too_large
 
@@ -141,14 +150,18 @@ pub fn Summary.ordered_by(error: RankError, take at_most: fn(T, T) -> Bool) -> S
 }
 
 // Adds a value to the stream. One that's refused leaves the summary as it was.
-pub fn Summary.add(edit self, take value: T) fails Incomparable {
-  claim fails == not @order.at_most(old value, old value)
+pub fn Summary.add(edit self, take value: T) fails Incomparable | CountTooLarge {
+  spec is_comparable = (old self).order.at_most(old value, old value)
+
+  claim (fails Incomparable) == not is_comparable
+  claim (fails CountTooLarge) == (is_comparable and (old self).stream().size == 1 << 56)
   claim if fails { identical(self, old self) }
   claim if succeeds { identical(@stream(), (old self).stream() + [old value]) }
   claim @error == old @error and identical(@order, old @order)
   claim @was_only_added_to() == (old self).was_only_added_to()
 
   if not @order.at_most(value, value) { fail Incomparable {} }
+  if @count == Size.largest() { fail CountTooLarge {} }
 
   // A batch is just enough values to allow one more rank of error.
   batch_size = whole.ceil_div(@error.units)

@@ -1,5 +1,5 @@
 // Checks what happens at the count's limit, which a snapshot or combining can reach at once.
-import quantiles { Incomparable, RankError, Sample, Snapshot, Summary }
+import quantiles { CountTooLarge, Incomparable, RankError, Sample, Snapshot, Summary }
 import ./saving { through_json }
 import ./streams { counting, summary_of }
 
@@ -20,7 +20,7 @@ test "adding is refused once a snapshot has used up the count" {
   expect summary.count == 1 << 56
 
   before = summary.snapshot()
-  expect summary.add(3_000) fails _
+  expect summary.add(3_000) fails CountTooLarge {}
   expect summary.snapshot() == before and summary.min() == 1 and summary.max() == 2_000
 }
 
@@ -29,7 +29,7 @@ test "a NaN is still refused as a NaN when the count is full" {
   for _ in 0..56 { original.combine(original) }
 
   var summary = each(original, through_json(original))
-  expect summary.add(8.0) fails _
+  expect summary.add(8.0) fails CountTooLarge {}
   expect summary.add(F64.nan()) fails Incomparable {}
   expect summary.count == 1 << 56 and summary.max() == 7.0
 }
@@ -40,6 +40,6 @@ test "adding goes right up to the limit, wherever in a batch that falls" {
   for value in 0..room { summary.add(value) }
 
   before = summary.snapshot()
-  expect summary.add(50) fails _
+  expect summary.add(50) fails CountTooLarge {}
   expect summary.count == 1 << 56 and summary.snapshot() == before
 }
