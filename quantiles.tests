@@ -41,6 +41,14 @@ test "cuts repeat when a value fills several parts, or there are more parts than
   expect summary_of(0.01, [1, 2]).partition(5) == [1, 1, 2, 2]
 }
 
+test "a number of parts is from one to a million" {
+  expect PartCount.of(each(1, 1_000_000)) is not none
+  expect PartCount.of(each(0, 1_000_001, 1_000_000_000_000)) is none
+
+  cuts = try summary_of(0.01, List.filled_by(50, i => i + 1)).partition(1_000_000)
+  expect cuts.size == 999_999 and cuts[0] == 1 and cuts[499_999] == 25 and cuts.last() == 50
+}
+
 test "an error or a fraction that's out of range is refused where it's made" {
   expect Fraction.near(each(-0.1, 1.1, F64.nan())) is none
   expect RankError.near(each(0.0, 1e-10, 1.0)) is none
