@@ -42,7 +42,7 @@ demo/main.stet is a longer program, which tracks latency and splits a table.
 | `quantile(q)` | Returns the value at about rank ⌈q × count⌉, counting from 1. |
 | `quantiles([q, …])` | Returns several, for little more than the cost of one. |
 | `rank(value)` | Returns about how many values are strictly below this one. It fails for a NaN. |
-| `partition(parts)` | Returns `parts - 1` cuts, in order. Each part ends with its cut. It panics if `parts` is below 1, so check a number from outside with `PartCount.of(n)`. |
+| `partition(parts)` | Returns `parts - 1` cuts, in order. Each part ends with its cut. It panics unless `parts` is from 1 to 1,000,000, so check a number from outside with `PartCount.of(n)`, which returns none for any other. |
 | `min()`, `max()`, `count` | These are exact. |
 | `tolerance()` | Returns how many ranks an answer may be off by, which is ⌊error × count⌋. |
 | `retained()` | Returns how many values the summary holds. |
@@ -167,7 +167,7 @@ JSON that isn't shaped like a snapshot, or has a number that's out of its type's
 ## Costs
 Apart from that exception for close errors, the summary holds O(log(error × count) / error) values, and usually far fewer than the limit that's proved below. For 268 million Ints and an error of 0.01, it held at most about 200 when they came sorted or scattered, and about 1,200 when they came from both ends toward the middle. Adding one took 20 to 60 ns, and 200 ns in that last order.
 
-Values wait in a batch of up to 1 / error. `rank` scans that batch. The queries that return values sort a copy of it and copy the samples, so ask for many quantiles in one call.
+Values wait in a batch of up to 1 / error. `rank` scans that batch. The queries that return values sort a copy of it and copy the samples, so ask for many quantiles in one call. Each cut is a copy of a value, so a million parts take 8 MB for Ints, and more for long texts.
 
 The time to combine, save, restore or change the error follows what the summaries hold, and not their counts. Each `combine` takes a few passes over both.
 

@@ -30,7 +30,8 @@ pub type Fraction = Billionths where 0 <= it <= 1
 // need the whole stream.
 pub type RankError = Billionths where 0 < it < 1
 
-pub type PartCount = Size where it >= 1
+// Each part takes a cut, so the upper limit keeps a number from outside from filling the memory.
+pub type PartCount = Size where 1 <= it <= 1_000_000
 
 // A value in a snapshot, with the lowest and highest rank that it may have, and its band of age.
 pub type Sample<T: Owned> = sampling.Sample<T>
