@@ -37,3 +37,23 @@ test "version 1 is restored" {
   summary = restored(text, each(Ordering.all))
   expect summary.count == 0 and summary.error == 0.1
 }
+
+type Name = error | count | samples | pending | tuples
+
+// Each name may be missing or repeated, or hold any JSON, and the version may be anywhere.
+fn object_with(version: Str, fields: [(Name, json.Sample)], position: u8) -> Text {
+  var members = fields.map(((name, value)) => "\"{name.name}\":{value.tree().json()}")
+  members.insert(Int(position) % (fields.size + 1), "\"version\":{version}")
+  "\{{members.join(",")}}"
+}
+
+test "an unknown version is refused as that, whatever its other fields are" (
+  version: Int,
+  fields: List<(Name, json.Sample)>,
+  position: u8,
+  ordering: Ordering,
+) {
+  if version == 1 { return }
+  text = object_with("{version}", fields, position)
+  expect restored(text, ordering) fails RestoreError.unknown_version(version)
+}
