@@ -2,6 +2,7 @@
 
 ## Open questions about the spec
 - Is it right to refuse a smaller error that a summary can no longer meet? The ticket on changing the error asks for finer percentiles from an existing summary, but the values that it has dropped can't be brought back, so its answers would break rule 1. Rule 1 wins, and that change is refused. So a summary that has been running for long can seldom be made much finer. The other choice is an error that only covers later values, and then `tolerance()` wouldn't be the error times the count.
+- How should a version that's too long for an Int be reported? `:unknown_version` holds an Int, and changing that would break its callers. So such a version is refused as unknown, but with the nearest Int as its number. If it's written with a point or an exponent, as 1e30 is, it's refused as damaged.
 
 ## Rules that must always hold
 1. A quantile, a rank or a cut is never further from what sorting the whole stream would give than the error that I chose, whatever order my values came in. If I've changed the error, the new one covers the earlier values too.
@@ -19,6 +20,7 @@
 13. A change of error never leaves more values held than before. If it at least doubles the error, the summary is at once within the limit on memory for the new one, even if it had grown by combining.
 14. Giving a summary the error that it already has changes no answer, now or later.
 15. Adding a value never panics, whatever the summary was restored from or has taken in, unless my own comparison does.
+16. A snapshot of an unknown version is refused as that, whatever its other fields are. Its JSON has to be read by `decode_snapshot` for that.
 
 ## Other rules
 - Quantile q of n values means rank ⌈q × n⌉, counting from 1, and quantile 0 means rank 1. So the median of 1, 2, 3, 4 is 2.
@@ -33,7 +35,7 @@
 - The order and grouping in which summaries are combined may change an answer, within the error.
 - A summary shows its order by all the values that it holds, however few. One that's ordered highest first is refused as soon as it has two different values, and so is one that holds a value that the receiver can't compare.
 - If there are several reasons to refuse a summary, the one that's given is the first of these: its error, its order, the count.
-- A snapshot of an unknown version is refused as that, whatever else is wrong with it.
+- In JSON, a version of 2.0 or 2e0 is unknown version 2. An object that gives its version twice is damaged.
 - A snapshot is refused if it has a whole batch of values waiting, or a sample's band is out of range, since no summary writes either. The reason is the one for ranks that don't fit.
 - A smaller error is accepted exactly when the ranks that the summary knows, with its waiting values counted in, are close enough for the new tolerance. Ties aren't looked at, so it may be refused even for a stream of one repeated value.
 - Any change to a different error, even a smaller one, may drop values and move an answer within the new error. So a small error that would be accepted at once may be refused after a step part of the way there.

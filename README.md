@@ -50,6 +50,7 @@ demo/main.stet is a longer program, which tracks latency and splits a table.
 | `change_error(error)` | Gives the summary a new error. A smaller one may fail with `ErrorTooSmall`, and then changes nothing. |
 | `snapshot()` | Returns the summary as plain data, which is a `Snapshot<T>`. |
 | `Summary<T>.restore(snapshot)`, `Summary<T>.restore_ordered_by(snapshot, at_most)` | Return the summary that gave a snapshot, with the usual order or your own. They may fail with a `RestoreError`. |
+| `decode_snapshot(text)` | Reads a snapshot's JSON, as text or bytes, for either of those. It may fail with `RestoreError.unknown_version` or a `json.Error`. |
 
 The calls that return values return none if the stream is empty. Queries only read the summary.
 
@@ -80,7 +81,7 @@ Here three servers each send a summary as JSON, and a monitor finds p99 over the
 
 ```stet
 import json
-import me/quantiles { Snapshot, Summary }
+import me/quantiles { Summary, decode_snapshot }
 
 // No server handles more requests than this between two reports.
 const most_per_report = 1_000_000_000
@@ -94,8 +95,7 @@ fn report_from(server: Int) -> Text {
 fn main() {
   var fleet = Summary<Int>.new(0.001)
   for server in 1..=3 {
-    snapshot = json.decode<Snapshot<Int>>(report_from(server))
-    report = Summary<Int>.restore(snapshot)
+    report = Summary<Int>.restore(decode_snapshot(report_from(server)))
     if report.count <= most_per_report {
       fleet.combine(report)
     } else {
@@ -160,7 +160,22 @@ Restoring is safe for a snapshot from anywhere. It always ends, never panics, an
 - `:out_of_order` if its samples' values are out of order.
 - `:ranks_do_not_fit` if its ranks don't fit each other, the count or the error.
 
-JSON that isn't shaped like a snapshot, or has a number that's out of its type's range, such as an error of 0 or a negative count, fails earlier, in `json.decode`.
+To restore from JSON, write `restore(decode_snapshot(text))` or `restore_ordered_by(decode_snapshot(text), at_most)`. That fails with `:unknown_version(n)` for any well-formed JSON object whose version is an integer other than 1, whatever its other fields are. It fails with a `json.Error` for anything else that isn't shaped like a snapshot, or has a number that's out of its type's range, such as an error of 0 or a negative count. So you can tell a later version from damage:
+
+```stet
+import me/quantiles { RestoreError, Summary, decode_snapshot }
+
+fn main() {
+  _ = Summary<Int>.restore(decode_snapshot(`{"version":2,"tuples":[]}`)) catch reason {
+    match reason {
+      RestoreError.unknown_version(version) => Console.print("can't read version {version} yet")
+      else => Console.print("damaged: {reason}")
+    }
+  }
+}
+```
+
+`json.decode<Snapshot<T>>` reads a snapshot too, but a version with other fields fails there as if it were damaged.
 
 **An edit that leaves a snapshot consistent can't be noticed,** and may make its answers wrong, so sign or checksum one that you need to trust. Even then, the restored summary never panics, and returns only values that the snapshot held or that came later. Its count may be false too, so check that before you combine it.
 
@@ -184,7 +199,7 @@ For a stream of any length and arrival order, whether it went to one summary or 
 For combining and saving:
 - `combine` accepts a summary with the same order exactly when its error is no larger and the count stays within 2^56. A refusal changes nothing, and nor does taking in an empty summary. The receiver keeps its error and its order, and holds no more values than the two did.
 - Restoring a summary's snapshot with the same order gives a summary that's the same in every field, so no later call can tell the two apart. `restore_ordered_by` always accepts such a snapshot. That `restore` does is only tested.
-- Restoring ends and never panics, for any snapshot. It accepts only those with version 1 whose values and ranks fit. The summary that it gives returns only values that the snapshot held or that came later, and its calls end and don't panic, as above.
+- Restoring ends and never panics, for any snapshot, and so does `decode_snapshot`, for any bytes. Restoring accepts only those with version 1 whose values and ranks fit. The summary that it gives returns only values that the snapshot held or that came later, and its calls end and don't panic, as above.
 
 For changing the error:
 - After a change succeeds, the summary has the error that was asked for, keeps its order, and still stands for every value that it had. It holds no more values than before.
@@ -205,7 +220,7 @@ For changing the error:
 - That it stays well below the proved limit, for ten arrival orders and against an adversary who can see the samples.
 - The limit on memory for a summary that takes in others with half its error, for the same orders and adversary, and for one count of 2^56.
 - The limit on memory after a change of error: at once if the error is doubled, and as more values are added, for the same orders and adversary.
-- That a snapshot comes back from JSON unchanged, which reason is given for refusing one, and that `combine` refuses a summary whose values show another order.
+- That a snapshot comes back from JSON unchanged, which JSON is accepted, which reason is given for refusing one, including an unknown version with any other fields, and that `combine` refuses a summary whose values show another order.
 - That importing the package gives a program nothing to prove, even with a comparison that can overflow or panic. test/importer.sh builds one, a server's shared summary with `claim never panics`, and the examples above.
 - That an importer's own `claim never panics` is proved. test/never_panics.sh tries each call for integers, floats, durations, text, bytes and a record.
 - Rounding a float with `near`, the sizes of parts, and the way to get no empty ones.

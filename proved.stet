@@ -7,7 +7,7 @@
 // covers the whole package. It's here because in quantiles.stet it would bind importers too.
 must only panic explicitly
 
-import ./quantiles { Fraction, PartCount, RankError, Snapshot, Summary }
+import ./quantiles { Fraction, PartCount, RankError, Snapshot, Summary, decode_snapshot }
 
 pub data Questions { low: Fraction, high: Fraction, many: List<Fraction>, parts: PartCount }
 
@@ -57,6 +57,15 @@ pub fn use_with_any_order(
 }
 
 fn is_listed(pairs: [(Int, Int)], a: Int, b: Int) -> Bool { pairs.has((a, b)) }
+
+pub fn use_json(source: [u8]) {
+  claim never panics
+  claim terminates
+
+  _ = decode_snapshot<Snapshot<Int>>(source) catch _ {}
+  _ = decode_snapshot<Snapshot<F64>>(source) catch _ {}
+  _ = decode_snapshot<Snapshot<Text>>(source) catch _ {}
+}
 
 pub fn use_near(number: F64) {
   claim never panics

@@ -93,6 +93,34 @@ pub fn Summary.restore_ordered_by(
   }
 }
 
+// Reads a snapshot for `restore` or `restore_ordered_by`, as `json.decode` does. But if that fails
+// and the JSON has another version, this fails with `:unknown_version`, as restoring would.
+//
+// Saved is a `Snapshot<T>`. If this said so, `stet add` would refuse the package, since it can't
+// prove the guards in reading a record that has a field of an unknown type.
+pub fn decode_snapshot<Saved: Owned + Json>(source: [u8]) -> Saved fails RestoreError | json.Error {
+  json.decode<Saved>(source) catch problem {
+    if version_in(source) is some(version) and version != snapshot_version {
+      fail RestoreError.unknown_version(version)
+    }
+
+    fail problem
+  }
+}
+
+// The one field that every version has.
+data Versioned is Json { version: json.Number }
+
+// Returns the version of a well-formed JSON object, if it's an integer.
+fn version_in(source: [u8]) -> Int? {
+  Versioned { version } = json.decode<Versioned>(source) catch _ { return none }
+  json.Tree.number(version).root().decimal(Int.min_value(), Int.max_value(), places: 0) catch _ {
+    // One that's too long for an Int is still unknown, so it's reported as the nearest.
+    if not version.source.trim_prefix("-").bytes.all(byte => byte.is_digit()) { return none }
+    if version.source.starts_with("-") { Int.min_value() } else { Int.max_value() }
+  }
+}
+
 // The claims above are written in terms of these definitions, which are never compiled.
 
 // Some summary with this order could have given the snapshot's values and ranks.

@@ -68,7 +68,7 @@ END
 # Their own types and orders can be combined and saved, and so can a type that JSON can't write.
 cat > src/main.stet <<'END'
 import json { Json }
-import me/quantiles { Snapshot, Summary }
+import me/quantiles { Snapshot, Summary, decode_snapshot }
 
 data Rectangle is Json { width: Int, height: Int }
 
@@ -83,13 +83,15 @@ fn main() {
   shapes.add(Rectangle { width: 2, height: 3 })
   saved = json.decode<Snapshot<Rectangle>>(json.encode(shapes.snapshot()))
   shapes.combine(Summary<Rectangle>.restore_ordered_by(saved, is_no_larger))
+  text = json.encode(shapes.snapshot())
+  shapes.combine(Summary<Rectangle>.restore_ordered_by(decode_snapshot(text), is_no_larger))
   Console.print("{waits.count} {shapes.count}")
 }
 END
 
 stet prove --thorough
 stet run > printed.txt
-echo '2 2' | diff - printed.txt
+echo '2 4' | diff - printed.txt
 
 # A server can share a summary between tasks, and prove that its own calls of it never panic.
 cat > src/main.stet <<'END'

@@ -84,10 +84,12 @@ done
 # proofs/found/ if it took a long search, and such a proof may be lost for a type that isn't here.
 for type in Int F64 Duration Text 'List<u8>' Reading; do
   echo "Making every call on a summary of $type"
+  receive_json="summary.combine(Summary<$type>.restore(decode_snapshot(text))) catch _ {}"
+  if [ "$type" = Duration ]; then receive_json='_ = text'; fi  # JSON can't hold a Duration.
   start_project <<END
 must only panic explicitly
 
-import me/quantiles { Fraction, PartCount, RankError, Snapshot, Summary }
+import me/quantiles { Fraction, PartCount, RankError, Snapshot, Summary, decode_snapshot }
 
 pub data Reading { level: F64, place: Text }
 
@@ -99,10 +101,11 @@ fn record(edit summary: Summary<$type>, value: $type) {
   summary.add(value) catch _ {}
 }
 
-fn receive(edit summary: Summary<$type>, saved: Snapshot<$type>) {
+fn receive(edit summary: Summary<$type>, saved: Snapshot<$type>, text: Str) {
   claim never panics
 
   summary.combine(Summary<$type>.restore(saved)) catch _ {}
+  $receive_json
 }
 
 fn retune(edit summary: Summary<$type>, error: RankError) {
@@ -121,7 +124,7 @@ fn ask(summary: Summary<$type>, value: $type, fraction: Fraction, parts: PartCou
 
 fn main() {
   var summary = Summary<$type>.new(0.01)
-  receive(edit summary, summary.snapshot())
+  receive(edit summary, summary.snapshot(), "")
   retune(edit summary, 0.1)
   value = summary.min() else return
   record(edit summary, value)

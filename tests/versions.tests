@@ -1,6 +1,7 @@
 // Checks that JSON from another version can be told from JSON that's damaged.
 import json
-import quantiles { RestoreError, Snapshot, Summary }
+import quantiles { RestoreError, Snapshot, Summary, decode_snapshot }
+import ./streams { summary_of }
 
 type Ordering = usual | highest_first
 
@@ -8,10 +9,9 @@ fn is_at_least(a: Int, b: Int) -> Bool { a >= b }
 
 // Restores in the way that the README shows.
 fn restored(source: [u8], ordering: Ordering) -> Summary<Int> {
-  snapshot = json.decode<Snapshot<Int>>(source)
   match ordering {
-    :usual => Summary<Int>.restore(snapshot)
-    :highest_first => Summary<Int>.restore_ordered_by(snapshot, is_at_least)
+    :usual => Summary<Int>.restore(decode_snapshot(source))
+    :highest_first => Summary<Int>.restore_ordered_by(decode_snapshot(source), is_at_least)
   }
 }
 
@@ -56,4 +56,42 @@ test "an unknown version is refused as that, whatever its other fields are" (
   if version == 1 { return }
   text = object_with("{version}", fields, position)
   expect restored(text, ordering) fails RestoreError.unknown_version(version)
+}
+
+test "a later version's fields may be nested to any depth" {
+  text = `{"samples":` + "[".repeat(20_000) + "]".repeat(20_000) + `,"version":2}`
+  expect restored(text, :usual) fails RestoreError.unknown_version(2)
+}
+
+test "a version is any whole number, however it's written" {
+  (written, version) = each(
+    ("2.0", 2),
+    ("2e1", 20),
+    ("-0", 0),
+    ("9223372036854775808", Int.max_value()),
+    ("-9223372036854775809", Int.min_value()),
+  )
+  expect restored(object_with(written, [], 0), :usual) fails RestoreError.unknown_version(version)
+}
+
+test "anything else in its place is damage" {
+  written = each("2.5", "9223372036854775808.5", `"2"`, "null", "[2]", `1,"version":2`, `2}{`)
+  expect restored(object_with(written, [], 0), :usual) fails json.Error { .. }
+}
+
+test "version 1 is read or refused just as it is by json.decode" (
+  stream: List<i8>,
+  damage: (u16, u8)?,
+) {
+  var source = json.encode(summary_of(0.25, stream).snapshot()).into_bytes()
+  start = `{"version":1,`.size
+  if damage is some((at, byte)) { source[start + Int(at) % (source.size - start)] = byte }
+
+  expected = json.decode<Snapshot<i8>>(source) catch problem {
+    expect decode_snapshot<Snapshot<i8>>(source) fails json.Error(reason)
+      and "{reason}" == "{problem}"
+    return
+  }
+
+  expect decode_snapshot<Snapshot<i8>>(source) == expected
 }
