@@ -182,7 +182,7 @@ fn main() {
 ## Costs
 Apart from that exception for close errors, the summary holds O(log(error × count) / error) values, and usually far fewer than the limit that's proved below. For 268 million Ints and an error of 0.01, it held at most about 200 when they came sorted or scattered, and about 1,200 when they came from both ends toward the middle. Adding one took 20 to 60 ns, and 200 ns in that last order.
 
-Values wait in a batch of up to 1 / error. `rank` scans that batch. The queries that return values sort a copy of it and copy the samples, so ask for many quantiles in one call. Each cut is a copy of a value, so a million parts take 8 MB for Ints, and more for long texts.
+Values wait in a batch of up to 1 / error. `rank`, `min` and `max` each scan that batch, and cost about the same. Quantiles and cuts sort a copy of it and copy the samples, so ask for many quantiles in one call. Each cut is a copy of a value, so a million parts take 8 MB for Ints, and more for long texts.
 
 The time to combine, save, restore or change the error follows what the summaries hold, and not their counts. Each `combine` takes a few passes over both.
 
@@ -223,6 +223,7 @@ For changing the error:
 - That a snapshot comes back from JSON unchanged, which JSON is accepted, which reason is given for refusing one, including an unknown version with any other fields, and that `combine` refuses a summary whose values show another order.
 - That importing the package gives a program nothing to prove, even with a comparison that can overflow or panic. test/importer.sh builds one, a server's shared summary with `claim never panics`, and the examples above.
 - That an importer's own `claim never panics` is proved. test/never_panics.sh tries each call for integers, floats, durations, text, bytes and a record.
+- That `min` and `max` take about as long as `rank`, which test/ends.stet times.
 - Rounding a float with `near`, the sizes of parts, and the way to get no empty ones.
 
 The tests also compare every kind of answer with sorting the whole stream, after any mix of adding, combining and changing the error. test/fleet.stet sends 200 servers' summaries through JSON.

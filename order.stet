@@ -9,6 +9,50 @@ pub fn Order.sort(self, edit values: List<T>) {
   values.sort_with((a, b) => not @at_most(b, a))
 }
 
+// Returns the value that `sort` would put first, out of `start` and then the others.
+pub fn Order.lowest(self, start: T, others: [T]) -> T {
+  spec is_sound = @is_consistent() and @at_most(start, start) and @can_compare(others)
+
+  claim identical(result, start) or appears_in(others, result)
+  claim if is_sound {
+    @at_most(result, start) and every other in others { @at_most(result, other) }
+  }
+
+  var lowest: read T = start
+  for at, value in others {
+    invariant identical(lowest, start) or appears_in(others, lowest)
+    invariant if is_sound {
+      @at_most(lowest, start) and every i in 0..at { @at_most(lowest, others[i]) }
+    }
+
+    if not @at_most(lowest, value) { lowest = value }
+  }
+
+  lowest
+}
+
+// Returns the one that it would put last.
+pub fn Order.highest(self, start: T, others: [T]) -> T {
+  spec is_sound = @is_consistent() and @at_most(start, start) and @can_compare(others)
+
+  claim identical(result, start) or appears_in(others, result)
+  claim if is_sound {
+    @at_most(start, result) and every other in others { @at_most(other, result) }
+  }
+
+  var highest: read T = start
+  for at, value in others {
+    invariant identical(highest, start) or appears_in(others, highest)
+    invariant if is_sound {
+      @at_most(start, highest) and every i in 0..at { @at_most(others[i], highest) }
+    }
+
+    if @at_most(highest, value) { highest = value }
+  }
+
+  highest
+}
+
 // Nothing below here is compiled.
 
 // The values that have been seen. A bare list in a ProofOnly would do for numbers, but proofs would

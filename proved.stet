@@ -67,14 +67,6 @@ pub fn use_json(source: [u8]) {
   _ = decode_snapshot<Snapshot<Text>>(source) catch _ {}
 }
 
-// These can be asked after every value, so none may copy or sort what the summary holds.
-pub fn use_quick_questions(summary: Summary<Int>, value: Int) {
-  claim never allocates
-
-  _ = (summary.min(), summary.max(), summary.tolerance(), summary.retained())
-  _ = summary.rank(value) catch _ {}
-}
-
 pub fn use_near(number: F64) {
   claim never panics
   claim terminates

@@ -424,7 +424,12 @@ pub fn Summary.min(self) -> T? {
     appears_in(@stream(), value) and every other in @stream() { @order.at_most(value, other) }
   }
 
-  @quantile(0)
+  if @count == 0 { return none }
+  if @samples.is_empty() { return @order.lowest(@pending[0], @pending) }
+
+  first = @samples[0].value
+  proof @order.ends_are_extreme(@sampled.values, first)
+  @order.lowest(first, @pending)
 }
 
 // Returns the exact maximum, or none if the stream is empty.
@@ -434,7 +439,12 @@ pub fn Summary.max(self) -> T? {
     appears_in(@stream(), value) and every other in @stream() { @order.at_most(other, value) }
   }
 
-  @quantile(1)
+  if @count == 0 { return none }
+  if @samples.is_empty() { return @order.highest(@pending[0], @pending) }
+
+  last = @samples[@samples.size - 1].value
+  proof @order.ends_are_extreme(@sampled.values, last)
+  @order.highest(last, @pending)
 }
 
 // Returns roughly how many values are strictly below this one, which needn't be in the stream.

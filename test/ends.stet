@@ -4,6 +4,19 @@ import quantiles { Summary }
 
 const size = 1_150_000
 
+// These are asked after every value, so they mustn't copy or sort what the summary holds.
+fn has_right_ends(summary: Summary<Int>, latest: Int) -> Bool {
+  claim never allocates
+
+  summary.min() == 1 and summary.max() == latest
+}
+
+fn has_right_ranks(summary: Summary<Int>, latest: Int) -> Bool {
+  claim never allocates
+
+  summary.rank(1) == 0 and (summary.rank(latest) - (latest - 1)).abs() <= summary.tolerance()
+}
+
 // Adds 1,000 more values, and asks two questions after each.
 fn time_of<E>(
   start: Summary<Int>,
@@ -26,8 +39,8 @@ fn main() -> u8 {
 
   // A busy machine can slow down any one try.
   for _ in 0..5 {
-    ends = time_of(start, (summary, latest) => summary.min() == 1 and summary.max() == latest)
-    ranks = time_of(start, (summary, latest) => summary.rank(1) < summary.rank(latest))
+    ends = time_of(start, has_right_ends)
+    ranks = time_of(start, has_right_ranks)
     Console.print("2,000 ends took {ends}, and 2,000 ranks took {ranks}")
     if ends <= ranks * 3 { return 0 }
   }
