@@ -3,6 +3,15 @@
 # proves the package again for its own type, so a proof that passes here may still fail for them.
 set -eu
 
+# Each type takes a while, so most are left to slow/never_panics.sh.
+if [ "${1-}" = all ]; then
+  types_to_change='F64 F32 Duration Int Text'
+  types_to_add='Int F64'
+  types_for_every_call='Int F64 Duration Text List<u8> Reading'
+else
+  types_to_change=F64 types_to_add=F64 types_for_every_call=F64
+fi
+
 package=$PWD
 projects=$(mktemp -d)
 trap 'rm -rf "$projects"' EXIT
@@ -21,7 +30,7 @@ expect_release() {
   out/main
 }
 
-for type in F64 F32 Duration Int Text; do
+for type in $types_to_change; do
   echo "Changing the error of a summary of $type"
   expect_release <<END
 must only panic explicitly
@@ -60,7 +69,7 @@ fn main() {
 END
 done
 
-for type in Int F64; do
+for type in $types_to_add; do
   echo "Adding to a summary of $type without looking at its count"
   expect_release <<END
 must only panic explicitly
@@ -82,7 +91,7 @@ done
 
 # Every call has to be proved for each kind of type, with room to spare. Stet saves a proof in
 # proofs/found/ if it took a long search, and such a proof may be lost for a type that isn't here.
-for type in Int F64 Duration Text 'List<u8>' Reading; do
+for type in $types_for_every_call; do
   echo "Making every call on a summary of $type"
   receive_json="summary.combine(Summary<$type>.restore(decode_snapshot(text))) catch _ {}"
   if [ "$type" = Duration ]; then receive_json='_ = text'; fi  # JSON can't hold a Duration.
