@@ -1,7 +1,6 @@
 # Notes
 
 ## Open questions about the spec
-- Is it right to refuse a smaller error that a summary can no longer meet? The ticket on changing the error asks for finer percentiles from an existing summary, but the values that it has dropped can't be brought back, so its answers would break rule 1. Rule 1 wins, and that change is refused. So a summary that has been running for long can seldom be made much finer. The other choice is an error that only covers later values, and then `tolerance()` wouldn't be the error times the count.
 - How should a version that's too long for an Int be reported? `:unknown_version` holds an Int, and changing that would break its callers. So such a version is refused as unknown, but with the nearest Int as its number. If it's written with a point or an exponent, as 1e30 is, it's refused as damaged.
 
 ## Rules that must always hold
@@ -21,6 +20,7 @@
 14. Giving a summary the error that it already has changes no answer, now or later.
 15. Adding a value never panics, whatever the summary was restored from or has taken in, unless my own comparison does.
 16. A snapshot of an unknown version is refused as that, whatever its other fields are. Its JSON has to be read by `decode_snapshot` for that.
+17. A smaller error that the summary can no longer meet is refused, even where ties would have allowed it.
 
 ## Other rules
 - Quantile q of n values means rank ⌈q × n⌉, counting from 1, and quantile 0 means rank 1. So the median of 1, 2, 3, 4 is 2.
