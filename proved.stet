@@ -84,8 +84,10 @@ fn use<T: Owned + Copy>(summary: Summary<T>, other: Summary<T>, value: T, questi
   _ = (summary.min(), summary.max(), summary.quantile(low), summary.quantiles(many))
   _ = (summary.partition(parts), summary.tolerance(), summary.retained(), summary.snapshot())
 
-  // Without these, the laws would only be proved for Int.
+  // Without this, the law would only be proved for Int.
   proof summary.higher_quantile_is_never_lower(low, high)
+
+  // The same goes for this one.
   proof summary.restoring_gives_it_back()
 
   _ = summary.rank(value) catch _ {}
