@@ -36,6 +36,17 @@ test "each part ends with its cut" {
   expect summary.partition(4) == ["b", "c", "e"]
 }
 
+test "a cut is at an exact share, which a fraction with nine places may miss" {
+  summary = summary_of(0.01, [1, 2, 3])
+  expect summary.quantile(0.666666667) == 3 and summary.quantile(0.666666666) == 2
+  expect summary.partition(3) == [1, 2]
+}
+
+test "asking for no quantiles gives an empty list, unless the summary is empty" {
+  expect summary_of(0.01, [1, 2, 3]).quantiles([]) == []
+  expect Summary<Int>.new(0.01).quantiles([]) is none
+}
+
 test "cuts repeat when a value fills several parts, or there are more parts than values" {
   expect summary_of(0.01, [1, 5, 5, 5, 5, 5, 5, 9]).partition(4) == [5, 5, 5]
   expect summary_of(0.01, [1, 2]).partition(5) == [1, 1, 2, 2]

@@ -104,6 +104,17 @@ test "going back to a smaller error is refused once the larger has dropped value
   expect summary.change_error(0.001) fails ErrorTooSmall {}
 }
 
+test "a smaller error that's accepted at once may be refused after a step toward it" {
+  var at_once = summary_of(0.19, counting(1, 11)), in_steps = summary_of(0.19, counting(1, 11))
+  at_once.change_error(0.1)
+  expect at_once.retained() == 5
+
+  in_steps.change_error(0.185)
+  expect in_steps.retained() == 3
+  expect in_steps.snapshot().samples.map(sample => sample.value) == [1, 6, 11]
+  expect in_steps.change_error(0.1) fails ErrorTooSmall {}
+}
+
 // Tries a change, checks what the rules say of either outcome, and returns whether it was accepted.
 fn try_changing<T: Owned + Copy + Equal>(edit summary: Summary<T>, error: RankError) -> Bool {
   before = copy summary

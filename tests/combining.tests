@@ -12,6 +12,24 @@ test "a summary stands for both streams, and the other is unchanged" {
   expect b.count == 2 and b.quantile(0.5) == 3
 }
 
+// Returns each sample's value, lowest rank, highest rank and band.
+fn rows_of(summary: Summary<Int>) -> List<(Int, Int, Int, Int)> {
+  summary.snapshot().samples.map(sample => {
+    (sample.value, Int(sample.min_rank), Int(sample.max_rank), sample.band)
+  })
+}
+
+test "combining leaves exactly these samples, and a larger error then leaves just the ends" {
+  var summary = summary_of(0.25, counting(10, 10, 10))
+  summary.combine(summary_of(0.25, [5, 35, 65, 95, 125]))
+  expect summary.snapshot().count == 15 and summary.snapshot().pending == []
+  expect rows_of(summary) == [(5, 1, 1, 1), (40, 5, 7, 1), (90, 10, 12, 1), (125, 15, 15, 1)]
+  expect summary.quantiles([0.25, 0.5, 0.75]) == [5, 40, 90] and summary.rank(60) == 8
+
+  summary.change_error(0.5)
+  expect rows_of(summary) == [(5, 1, 1, 3), (125, 15, 15, 3)]
+}
+
 // Combines neighbors, and then those, until one is left.
 fn combined_in_pairs(take summaries: List<Summary<Int>>) -> Summary<Int> {
   var level = summaries

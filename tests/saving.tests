@@ -165,6 +165,25 @@ test "a damaged snapshot is refused, with the reason" {
   }) fails :incomparable
 }
 
+test "of several reasons to refuse a snapshot, a NaN comes first, then the order, then the ranks" {
+  samples = [
+    Sample<F64> { value: 2.0, min_rank: 1, max_rank: 1, band: 0 },
+    Sample<F64> { value: 1.0, min_rank: 2, max_rank: 2, band: 0 },
+  ]
+  var snapshot = Snapshot<F64> { version: 1, error: 0.1, count: 9, samples, pending: [F64.nan()] }
+  expect Summary<F64>.restore(snapshot) fails :incomparable
+
+  snapshot.pending.clear()
+  expect Summary<F64>.restore(snapshot) fails :out_of_order
+
+  snapshot.samples[0].value = 1.0
+  snapshot.samples[1].value = 2.0
+  expect Summary<F64>.restore(snapshot) fails :ranks_do_not_fit
+
+  snapshot.count = 2
+  expect Summary<F64>.restore(snapshot).count == 2
+}
+
 // With this error, a batch is 5 values, and no gap among 10 may be wider than 5.
 fn snapshot_with(count: Size, bounds: [(Int, Int)], waiting: Size = 0) -> Snapshot<Int> {
   samples = bounds.map(((min_rank, max_rank)) => Sample<Int> { value: 7, min_rank, max_rank })

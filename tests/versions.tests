@@ -38,6 +38,17 @@ test "version 1 is restored" {
   expect summary.count == 0 and summary.error == 0.1
 }
 
+test "version 1 may have an extra field, and samples with no band" {
+  text = `{"version":1,"error":0.1,"count":4,"note":"x",`
+    + `"samples":[{"value":5,"min_rank":1,"max_rank":1}],"pending":[9,2,7]}`
+  summary = restored(text, :usual)
+  expect summary.min() == 2 and summary.max() == 9
+  expect summary.quantile(0.5) == 5 and summary.rank(7) == 2
+  expect json.encode(summary.snapshot())
+    == `{"version":1,"error":0.100000000,"count":4,`
+      + `"samples":[{"value":5,"min_rank":1,"max_rank":1,"band":0}],"pending":[9,2,7]}`
+}
+
 type Name = error | count | samples | pending | tuples
 
 // Each name may be missing or repeated, or hold any JSON, and the version may be anywhere.
@@ -72,6 +83,16 @@ test "a version is any whole number, however it's written" {
     ("-9223372036854775809", Int.min_value()),
   )
   expect restored(object_with(written, [], 0), :usual) fails RestoreError.unknown_version(version)
+}
+
+test "a version with a point or an exponent is only read if it fits in an Int" {
+  expect restored(`{"version":1e18}`, :usual) fails RestoreError.unknown_version(
+    1_000_000_000_000_000_000
+  )
+  expect restored(`{"version":1e30}`, :usual) fails json.Error { .. }
+
+  summary = restored(`{"version":1.0,"error":0.1,"count":0,"samples":[],"pending":[]}`, :usual)
+  expect summary.count == 0 and summary.retained() == 0
 }
 
 test "anything else in its place is damage" {
