@@ -1,8 +1,4 @@
-fn is_at_most(a: Int, b: Int) -> Bool { a <= b }
-
-fn samples_of(rows: [(Int, Int, Int)]) -> List<Sample<Int>> {
-  rows.map(((value, min_rank, max_rank)) => Sample { value, min_rank, max_rank })
-}
+import ./tests/helpers { is_at_most, samples_of }
 
 fn together(ours: [Sample<Int>], theirs: [Sample<Int>]) -> List<Sample<Int>> {
   unread: ProofOnly<Source<Int>> = proof_only(Source { stream: [], widest_gap: 0 })

@@ -1,5 +1,4 @@
-import ./tests/memory { room_for }
-import ./tests/streams { summary_of }
+import ./tests/helpers { room_for, summary_of }
 
 test "an empty summary has no quantiles or cuts, and nothing below any value" {
   summary = Summary<Int>.new(0.01)

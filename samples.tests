@@ -1,9 +1,6 @@
-fn is_at_most(a: Int, b: Int) -> Bool { a <= b }
-fn ascending() -> Order<Int> { Order { at_most: is_at_most } }
+import ./tests/helpers { is_at_most, samples_of }
 
-fn samples_of(rows: [(Int, Int, Int)]) -> List<Sample<Int>> {
-  rows.map(((value, min_rank, max_rank)) => Sample { value, min_rank, max_rank })
-}
+fn ascending() -> Order<Int> { Order { at_most: is_at_most } }
 
 fn with_batch(take samples: List<Sample<Int>>, batch: [Int]) -> List<Sample<Int>> {
   merged(samples, batch, ascending(), proof_only(History { values: [] }), proof_only(0))

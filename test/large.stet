@@ -19,7 +19,8 @@ fn value_at(arrival: Arrival, i: Int, size: Int) -> Int {
   }
 }
 
-fn room_for(batch_size: Int, doublings: Int) -> Int { batch_size * (doublings + 3) }
+// The most values that a summary may hold at any point in a stream of 2^doublings.
+fn peak_limit(batch_size: Int, doublings: Int) -> Int { batch_size * (doublings + 3) }
 
 fn passes(arrival: Arrival, batch_size: Int, doublings: Int) -> Bool {
   size = 1 << doublings
@@ -39,7 +40,7 @@ fn passes(arrival: Arrival, batch_size: Int, doublings: Int) -> Bool {
 
   Console.print("{arrival}, error {summary.error}: off by {worst}, held {peak}, took {elapsed}")
   worst <= size / batch_size
-    and peak <= room_for(batch_size, doublings)
+    and peak <= peak_limit(batch_size, doublings)
     and summary.min() == 0
     and summary.max() == size - 1
 }
@@ -47,7 +48,7 @@ fn passes(arrival: Arrival, batch_size: Int, doublings: Int) -> Bool {
 // The runtime counts all of the heap, including spare room in lists and whatever `retained` might
 // leave out. A sample takes 32 bytes, and a merge has two lists of them.
 fn passes_in_little_memory(arrival: Arrival, batch_size: Int, doublings: Int) -> Bool {
-  limits = tasks.Limits { memory: 64 * room_for(batch_size, doublings) }
+  limits = tasks.Limits { memory: 64 * peak_limit(batch_size, doublings) }
   tasks.isolated(limits: limits, () => passes(arrival, batch_size, doublings)) catch stop {
     Console.print("{arrival}, batches of {batch_size}: {stop}")
     false

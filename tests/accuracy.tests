@@ -1,51 +1,9 @@
 // Compares a summary's answers with those that come from sorting the whole stream.
-import quantiles { Fraction, PartCount, RankError, Summary }
-import ./streams { Arrival, stream_of }
-
-const billion = 1_000_000_000
-
-// Expects a value to be in the stream, within some ranks of the one that's `part / parts` through
-// it.
-pub fn expect_near<T: Ordered>(sorted: [T], value: T, part: Int, parts: Int, allowed: Int) {
-  rank = max((sorted.size * part).ceil_div(parts), 1)
-  expect sorted[sorted.partition_point(other => other < value)] == value
-  expect sorted[max(rank - allowed, 1) - 1] <= value
-  expect value <= sorted[min(rank + allowed, sorted.size) - 1]
-}
-
-pub fn expect_accurate<T: Owned + Copy + Ordered>(summary: Summary<T>, stream: [T], probes: [T]) {
-  sorted = stream.sorted()
-  allowed = stream.size * summary.error.units / billion
-  expect summary.count == stream.size and summary.tolerance() == allowed
-  expect summary.min() == sorted.first() and summary.max() == sorted.last()
-
-  for value in sorted + probes {
-    expect (summary.rank(value) - sorted.partition_point(other => other < value)).abs() <= allowed
-  }
-
-  if stream.is_empty() { return }
-
-  // There's a fraction for every rank.
-  fractions = List.filled_by(stream.size + 1, i => Fraction.units(billion * i / stream.size))
-  values = summary.quantiles(fractions) else panic("the stream isn't empty")
-  expect values.size == fractions.size and values.is_sorted()
-  for i, value in values {
-    expect_near(sorted, value, fractions[i].units, billion, allowed)
-  }
-
-  expect summary.quantile(fractions[stream.size / 3]) == values[stream.size / 3]
-
-  for parts in [1, 2, 7, stream.size + 3] {
-    cuts = summary.partition(parts) else panic("the stream isn't empty")
-    expect cuts.size == parts - 1 and cuts.is_sorted()
-    for i, cut in cuts { expect_near(sorted, cut, i + 1, parts, allowed) }
-  }
-}
-
-type Percent = Int where 1 <= it <= 99
+import quantiles { PartCount, RankError, Summary }
+import ./helpers { Arrival, Percent, billion, error_of, expect_accurate, expect_near, stream_of }
 
 test "every answer is within the error, after every value" (percent: Percent, stream: List<i8>) {
-  var summary = Summary<i8>.new(RankError.units(percent * billion / 100))
+  var summary = Summary<i8>.new(error_of(percent))
   for i, value in stream {
     summary.add(value)
     expect_accurate(summary, stream[..i + 1], [-128, -1, 0, 1, 127])
@@ -53,13 +11,13 @@ test "every answer is within the error, after every value" (percent: Percent, st
 }
 
 test "every answer is within the error for texts" (percent: Percent, stream: List<Text>) {
-  var summary = Summary<Text>.new(RankError.units(percent * billion / 100))
+  var summary = Summary<Text>.new(error_of(percent))
   for value in stream { summary.add(value) }
   expect_accurate(summary, stream, ["", "m"])
 }
 
 test "every answer is within the error for any floats" (percent: Percent, offered: List<F64>) {
-  var summary = Summary<F64>.new(RankError.units(percent * billion / 100))
+  var summary = Summary<F64>.new(error_of(percent))
   for value in offered {
     summary.add(value) catch _ { expect value.is_nan() }
   }
@@ -211,5 +169,5 @@ test "the README's way leaves no empty part" (
   rest: List<u8>,
 ) {
   stream = ([first] + rest).map(value => Int(value))
-  expect_no_empty_decades(stream, RankError.units(percent * billion / 100), parts)
+  expect_no_empty_decades(stream, error_of(percent), parts)
 }

@@ -1,9 +1,10 @@
 // Checks that a summary keeps to a new error, or else refuses it.
 import json
 import quantiles { CombineError, ErrorTooSmall, RankError, Snapshot, Summary }
-import ./accuracy { expect_accurate }
-import ./saving { expect_same_answers, is_in_key_order, keys_of, through_json }
-import ./streams { Arrival, counting, stream_of, summary_of }
+import ./helpers {
+  Arrival, Nudge, Percent, counting, error_of, expect_accurate, expect_same_answers, full_of,
+  is_in_key_order, keys_of, stream_of, summary_of, through_json,
+}
 
 test "a larger error keeps the count and the ends, in far fewer values" {
   var summary = summary_of(0.001, counting(1, 100_000))
@@ -149,8 +150,6 @@ test "every answer is within the error after any change, for every stream of six
   }
 }
 
-type Percent = Int where 1 <= it <= 99
-type Nudge = Int where -3 <= it <= 3
 type Step = add(List<i8>) | take_in(List<i8>) | be_taken_in | change(Percent) | nudge(Nudge)
 
 fn apply(edit summary: Summary<i8>, step: Step) {
@@ -162,7 +161,7 @@ fn apply(edit summary: Summary<i8>, step: Step) {
       receiver.combine(summary)
       summary = receiver
     }
-    :change(percent) => _ = try_changing(edit summary, RankError.units(percent * 10_000_000))
+    :change(percent) => _ = try_changing(edit summary, error_of(percent))
     // A slightly smaller error is the likeliest to be only just accepted, or only just refused.
     :nudge(percent) => {
       units = summary.error.units + percent * 10_000_000
@@ -175,7 +174,7 @@ test "every answer is within the error after any steps, and a restored summary k
   percent: Percent,
   steps: List<Step>,
 ) {
-  var summary = Summary<i8>.new(RankError.units(percent * 10_000_000)), stream = List<i8>()
+  var summary = Summary<i8>.new(error_of(percent)), stream = List<i8>()
   for step in steps {
     var restored = through_json(summary)
     apply(edit summary, step)
@@ -188,8 +187,7 @@ test "every answer is within the error after any steps, and a restored summary k
 }
 
 test "the error can be changed at the largest count" {
-  var summary = summary_of(0.01, [7])
-  for _ in 0..56 { summary.combine(summary) }
+  var summary = full_of(7)
   expect summary.change_error(0.000000001) fails ErrorTooSmall {}
 
   expect try_changing(edit summary, each(0.02, 0.999999999))

@@ -1,7 +1,9 @@
 // Checks that a summary which has taken in others answers for all of their streams.
 import quantiles { CombineError, RankError, Summary }
-import ./accuracy { expect_accurate }
-import ./streams { Arrival, counting, stream_of, summary_of }
+import ./helpers {
+  Arrival, Percent, counting, error_of, expect_accurate, full_of, highest_first, stream_of,
+  summary_of,
+}
 
 test "a summary stands for both streams, and the other is unchanged" {
   var a = summary_of(0.01, [5, 1, 9])
@@ -76,7 +78,6 @@ test "every answer is within the error for every split of six values from 0 to 2
   }
 }
 
-type Percent = Int where 1 <= it <= 99
 type Slot = Int where 0 <= it <= 3
 type Step = add(Slot, List<i8>) | combine(Slot, Slot)
 
@@ -86,7 +87,7 @@ test "every answer is within the error after any adding and combining" (
   steps: List<Step>,
 ) {
   percents = [first, first, second, second]
-  var summaries = percents.map(percent => Summary<i8>.new(RankError.units(percent * 10_000_000)))
+  var summaries = percents.map(percent => Summary<i8>.new(error_of(percent)))
   var streams = List.filled(4, List<i8>())
   for step in steps {
     match step {
@@ -123,14 +124,6 @@ test "taking in an empty summary changes no answer, now or later" {
   expect summary.partition(2_000) == summary_of(0.01, stream).partition(2_000)
 }
 
-fn is_at_least(a: Int, b: Int) -> Bool { a >= b }
-
-fn highest_first(values: [Int]) -> Summary<Int> {
-  var summary = Summary<Int>.ordered_by(0.01, is_at_least)
-  for value in values { summary.add(value) }
-  summary
-}
-
 test "a larger error and a different order are refused, each with its own reason" {
   var a = summary_of(0.01, counting(1, 50))
   expect a.combine(Summary<Int>.new(each(0.02, 0.010000001))) fails CombineError.larger_error
@@ -160,8 +153,7 @@ test "a NaN that another summary let in is refused" {
 }
 
 test "the count can reach 2^56, but not pass it" {
-  var summary = summary_of(0.01, [7])
-  for _ in 0..56 { summary.combine(summary) }
+  var summary = full_of(7)
   expect summary.count == 1 << 56 and summary.quantile(0.5) == 7
 
   expect summary.combine(summary) fails CombineError.count_too_large

@@ -1,8 +1,7 @@
 // Checks the minimum and the maximum, wherever the summary holds them.
 import json
 import quantiles { Summary, decode_snapshot }
-
-fn is_at_least(a: Int, b: Int) -> Bool { a >= b }
+import ./helpers { is_at_least }
 
 test "the ends follow the caller's order, through JSON and a change of error" {
   var summary = Summary<Int>.ordered_by(0.01, is_at_least)

@@ -1,7 +1,6 @@
 // Checks what happens at the count's limit, which a snapshot or combining can reach at once.
 import quantiles { CountTooLarge, Incomparable, RankError, Sample, Snapshot, Summary }
-import ./saving { through_json }
-import ./streams { counting, summary_of }
+import ./helpers { counting, full_of, summary_of, through_json }
 
 // Restores a snapshot that says it has seen this many sevens.
 fn sevens(error: RankError, count: Size) -> Summary<Int> {
@@ -25,9 +24,7 @@ test "adding is refused once a snapshot has used up the count" {
 }
 
 test "a NaN is still refused as a NaN when the count is full" {
-  var original = summary_of(0.01, [7.0])
-  for _ in 0..56 { original.combine(original) }
-
+  original = full_of(7.0)
   var summary = each(original, through_json(original))
   expect summary.add(8.0) fails CountTooLarge {}
   expect summary.add(F64.nan()) fails Incomparable {}

@@ -2,14 +2,7 @@
 import quantiles { RankError, Sample, Snapshot, Summary }
 import random
 import sim
-import ./streams { Arrival, counting, stream_of, summary_of }
-
-// Greenwald and Khanna's bound is 5.5 batches of samples for each time that the stream doubles.
-// These tests allow only one, so that they notice a loss long before it breaks that bound.
-pub fn room_for(count: Int, batch_size: Int) -> Int {
-  doublings = F64(max(count / batch_size, 1)).log2().to_int() else panic("it's finite")
-  batch_size * (doublings + 3)
-}
+import ./helpers { Arrival, counting, room_for, stream_of, summary_of }
 
 test "memory stays logarithmic, whatever the arrival order" {
   batch_size = each(2, 10, 100)

@@ -1,17 +1,9 @@
 // Checks that a summary survives being saved, and that a damaged snapshot is refused.
 import json { Json }
-import quantiles { Fraction, RankError, RestoreError, Sample, Snapshot, Summary }
-import ./streams { Arrival, counting, stream_of, summary_of }
-
-pub fn through_json<T: Owned + Copy + Ordered + Json>(summary: Summary<T>) -> Summary<T> {
-  Summary<T>.restore(json.decode<Snapshot<T>>(json.encode(summary.snapshot())))
-}
-
-pub fn expect_same_answers<T: Owned + Copy + Equal>(a: Summary<T>, b: Summary<T>, probes: [T]) {
-  expect a.error == b.error and a.count == b.count and a.retained() == b.retained()
-  fractions = List.filled_by(101, i => Fraction.units(i * 10_000_000))
-  expect a.quantiles(fractions) == b.quantiles(fractions)
-  for value in probes { expect a.rank(value) == b.rank(value) }
+import quantiles { RankError, RestoreError, Sample, Snapshot, Summary }
+import ./helpers {
+  Arrival, Nudge, Percent, counting, error_of, expect_same_answers, full_of, highest_first,
+  is_in_key_order, keys_of, stream_of, summary_of, through_json,
 }
 
 test "a restored summary answers as the original does, before and after more values" {
@@ -33,14 +25,13 @@ test "an empty summary is restored with its error" {
   expect restored.count == 0 and restored.error == error and restored.min() is none
 }
 
-type Percent = Int where 1 <= it <= 99
 type Step = add(List<i8>) | take_in(List<i8>) | take_in_a_copy | restart
 
 test "a summary that's restored at any points goes on as the original does" (
   percent: Percent,
   steps: List<Step>,
 ) {
-  error = RankError.units(percent * 10_000_000)
+  error = error_of(percent)
   var original = Summary<i8>.new(error), restored = Summary<i8>.new(error)
   for step in steps {
     match step {
@@ -92,26 +83,19 @@ test "floats come back from JSON bit for bit" (offered: List<F64>) {
 }
 
 test "a snapshot's size follows what's held, even at the largest count" {
-  var summary = summary_of(0.01, [7])
-  for _ in 0..56 { summary.combine(summary) }
+  summary = full_of(7)
   expect json.encode(summary.snapshot()).size < 100 * (summary.retained() + 1)
   expect_same_answers(through_json(summary), summary, [7, 8])
 }
 
 test "a refusal leaves both summaries as they were" {
-  var summary = summary_of(0.01, counting(1, 150)), huge = summary_of(0.01, [7])
-  for _ in 0..56 { huge.combine(huge) }
-  var reversed = Summary<Int>.ordered_by(0.01, is_at_least)
-  for value in 1..=150 { reversed.add(value) }
-
-  for other in [summary_of(0.02, counting(1, 150)), reversed, huge] {
+  var summary = summary_of(0.01, counting(1, 150))
+  for other in [summary_of(0.02, counting(1, 150)), highest_first(counting(1, 150)), full_of(7)] {
     before = (summary.snapshot(), other.snapshot())
     expect summary.combine(other) fails _
     expect (summary.snapshot(), other.snapshot()) == before
   }
 }
-
-fn is_at_least(a: Int, b: Int) -> Bool { a >= b }
 
 // Snapshots outlive the program that wrote them, so this text has to go on being read.
 test "version 1 is written and read like this" {
@@ -123,14 +107,6 @@ test "version 1 is written and read like this" {
   expect json.encode(summary.snapshot()) == text
   restored = Summary<Int>.restore(json.decode<Snapshot<Int>>(text))
   expect_same_answers(restored, summary, counting(0, 50))
-}
-
-pub fn is_in_key_order(a: Text, b: Text) -> Bool { a.lower_ascii() <= b.lower_ascii() }
-
-pub fn keys_of(words: [Text]) -> Summary<Text> {
-  var keys = Summary<Text>.ordered_by(0.01, is_in_key_order)
-  for word in words { keys.add(word) }
-  keys
 }
 
 test "a snapshot can be restored with the caller's own order" {
@@ -221,8 +197,6 @@ test "a band that's out of range is refused" {
   expect Summary<Int>.restore(snapshot) fails :ranks_do_not_fit
 }
 
-type Nudge = Int where -3 <= it <= 3
-
 type Edit =
   | error(Percent)
   | count(Size)
@@ -238,7 +212,7 @@ fn apply(edit snapshot: Snapshot<i8>, change: Edit) {
   edit samples = snapshot.samples
   if samples.is_empty() { return }
   match change {
-    :error(percent) => snapshot.error = RankError.units(percent * 10_000_000)
+    :error(percent) => snapshot.error = error_of(percent)
     :count(count) => snapshot.count = count
     :value(at, value) => samples[Int(at) % samples.size].value = value
     :bounds(at, low, high) => {
@@ -281,7 +255,7 @@ test "an edited snapshot is refused, or else gives only its own values and later
   edits: List<Edit>,
   later: List<i8>,
 ) {
-  var snapshot = summary_of(RankError.units(percent * 10_000_000), stream).snapshot()
+  var snapshot = summary_of(error_of(percent), stream).snapshot()
   for change in edits {
     // Edits that pass are kept, so that they build up.
     var edited = copy snapshot

@@ -1,11 +1,9 @@
 // Checks that JSON from another version can be told from JSON that's damaged.
 import json
 import quantiles { RestoreError, Snapshot, Summary, decode_snapshot }
-import ./streams { summary_of }
+import ./helpers { is_at_least, summary_of }
 
 type Ordering = usual | highest_first
-
-fn is_at_least(a: Int, b: Int) -> Bool { a >= b }
 
 // Restores in the way that the README shows.
 fn restored(source: [u8], ordering: Ordering) -> Summary<Int> {
