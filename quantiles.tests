@@ -1,4 +1,4 @@
-import ./tests/helpers { room_for, summary_of }
+import ./tests/helpers { counting, room_for, summary_of }
 
 test "an empty summary has no quantiles or cuts, and nothing below any value" {
   summary = Summary<Int>.new(0.01)
@@ -113,6 +113,9 @@ test "a long stream is kept in a few samples" {
   expect summary.count == 100_000 and summary.tolerance() == 1000 and summary.retained() < 200
 }
 
+// The rest of these tests use a summary's private fields. The other tests of memory are in
+// tests/memory.tests.
+
 test "asking questions doesn't change later answers" (stream: List<i8>) {
   var asked = Summary<i8>.new(0.2)
   for value in stream {
@@ -139,47 +142,50 @@ fn target(aim: Aim, samples: [Sample<Int>], turn: Int) -> Int {
   found else panic("there are two samples")
 }
 
+// Returns the values that an adversary sends in one turn.
+fn aimed_values(edit summary: Summary<Int>, aim: Aim, turn: Int, size: Size) -> List<Int> {
+  // Only their order matters, so the samples' values are spread out to leave room in each gap.
+  for i, edit sample in summary.samples { sample.value = 1000 * i }
+  List.filled_by(size, i => 1000 * target(aim, summary.samples, turn * size + i) + i + 1)
+}
+
+// The adversary's victim has an error of about 0.05, and starts with one batch.
+const victim_batch = 20
+
+fn victim() -> Summary<Int> { summary_of(0.05, counting(0, victim_batch)) }
+
+fn add_aimed_batch(edit summary: Summary<Int>, aim: Aim, turn: Int) {
+  for value in aimed_values(edit summary, aim, turn, victim_batch) {
+    summary.add(value)
+    expect summary.retained() <= room_for(summary.count, victim_batch)
+  }
+}
+
 test "memory stays logarithmic against an adversary who can see the samples" {
   aim = each(Aim.all)
-  batch_size = 20
-  var summary = summary_of(0.05, List.filled_by(batch_size, i => i))
-  for batch in 1..4096 {
-    // Only their order matters, so the values are spread out to leave room in each gap.
-    for i, edit sample in summary.samples { sample.value = 100 * i }
-    for i in 0..batch_size {
-      summary.add(100 * target(aim, summary.samples, batch * batch_size + i) + i + 1)
-      expect summary.retained() <= room_for(summary.count, batch_size)
-    }
-  }
+  var summary = victim()
+  for turn in 1..4096 { add_aimed_batch(edit summary, aim, turn) }
 }
 
 test "memory stays logarithmic against an adversary who sends summaries with half the error" {
   aim = each(Aim.all)
-  batch_size = 20
 
   // At these sizes the other's gaps are the widest that they can be, or it has none.
   size = each(7, 40, 120)
-  var summary = summary_of(0.05, List.filled_by(batch_size, i => i))
+  var summary = victim()
   for turn in 1..1024 {
-    for i, edit sample in summary.samples { sample.value = 1000 * i }
-    values = List.filled_by(size, i => 1000 * target(aim, summary.samples, turn * size + i) + i + 1)
+    values = aimed_values(edit summary, aim, turn, size)
     summary.combine(summary_of(0.025, values))
-    expect summary.retained() <= room_for(summary.count, batch_size)
+    expect summary.retained() <= room_for(summary.count, victim_batch)
   }
 }
 
 test "memory stays logarithmic against an adversary who also raises the error a little" {
   aim = each(Aim.all)
-  batch_size = 20
   turns_per_change = each(1, 300)
-  var summary = summary_of(0.05, List.filled_by(batch_size, i => i))
+  var summary = victim()
   for turn in 1..1024 {
-    for i, edit sample in summary.samples { sample.value = 100 * i }
-    for i in 0..batch_size {
-      summary.add(100 * target(aim, summary.samples, turn * batch_size + i) + i + 1)
-      expect summary.retained() <= room_for(summary.count, batch_size)
-    }
-
+    add_aimed_batch(edit summary, aim, turn)
     if turn % turns_per_change == 0 {
       summary.change_error(RankError.units(summary.error.units + 1))
     }

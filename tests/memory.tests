@@ -1,4 +1,5 @@
-// Checks that memory grows only with the logarithm of the count.
+// Checks that memory grows only with the logarithm of the count. The adversary who can see the
+// samples needs private fields, so its tests are in quantiles.tests.
 import quantiles { RankError, Sample, Snapshot, Summary }
 import random
 import sim
