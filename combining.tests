@@ -1,4 +1,4 @@
-import ./tests/helpers { is_at_most, samples_of }
+import ./suites/helpers { is_at_most, samples_of }
 
 fn together(ours: [Sample<Int>], theirs: [Sample<Int>]) -> List<Sample<Int>> {
   unread: ProofOnly<Source<Int>> = proof_only(Source { stream: [], widest_gap: 0 })

@@ -1,4 +1,4 @@
-import ./tests/helpers { counting, room_for, summary_of }
+import ./suites/helpers { counting, room_for, summary_of }
 
 test "an empty summary has no quantiles or cuts, and nothing below any value" {
   summary = Summary<Int>.new(0.01)
@@ -114,7 +114,7 @@ test "a long stream is kept in a few samples" {
 }
 
 // The rest of these tests use a summary's private fields. The other tests of memory are in
-// tests/memory.tests.
+// suites/memory.tests.
 
 test "asking questions doesn't change later answers" (stream: List<i8>) {
   var asked = Summary<i8>.new(0.2)

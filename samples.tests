@@ -1,4 +1,4 @@
-import ./tests/helpers { is_at_most, samples_of }
+import ./suites/helpers { is_at_most, samples_of }
 
 fn ascending() -> Order<Int> { Order { at_most: is_at_most } }
 
