@@ -2,8 +2,8 @@
 import json
 import quantiles { CombineError, ErrorTooSmall, RankError, Snapshot, Summary }
 import ./helpers {
-  Arrival, Nudge, Percent, counting, error_of, expect_accurate, expect_same_answers, full_of,
-  is_in_key_order, keys_of, stream_of, summary_of, through_json,
+  Arrival, Nudge, Percent, counting, error_of, expect_accurate, expect_same_answers,
+  is_in_key_order, keys_of, stream_of, summary_of, through_json, try_changing,
 }
 
 test "a larger error keeps the count and the ends, in far fewer values" {
@@ -116,19 +116,6 @@ test "a smaller error that's accepted at once may be refused after a step toward
   expect in_steps.change_error(0.1) fails ErrorTooSmall {}
 }
 
-// Tries a change, checks what the rules say of either outcome, and returns whether it was accepted.
-fn try_changing<T: Owned + Copy + Equal>(edit summary: Summary<T>, error: RankError) -> Bool {
-  before = copy summary
-  summary.change_error(error) catch _ {
-    expect error < before.error and before.retained() < before.count
-    expect summary.snapshot() == before.snapshot()
-    return false
-  }
-
-  expect summary.error == error and summary.retained() <= before.retained()
-  true
-}
-
 test "every answer is within the error after a change in a long stream, whatever the order" {
   stream = stream_of(each(Arrival.all), 3_000)
   var summary = summary_of(0.02, stream[..each(49, 1_049)])
@@ -184,12 +171,4 @@ test "every answer is within the error after any steps, and a restored summary k
     expect_accurate(summary, stream, [-128, 0, 127])
     expect restored.snapshot() == summary.snapshot()
   }
-}
-
-test "the error can be changed at the largest count" {
-  var summary = full_of(7)
-  expect summary.change_error(0.000000001) fails ErrorTooSmall {}
-
-  expect try_changing(edit summary, each(0.02, 0.999999999))
-  expect summary.count == 1 << 56 and summary.quantile(0.5) == 7 and summary.rank(8) == 1 << 56
 }

@@ -131,6 +131,15 @@ test "a larger error and a different order are refused, each with its own reason
   expect a.count == 50 and a.quantile(0.5) == 25
 }
 
+test "a refusal leaves both summaries as they were" {
+  var summary = summary_of(0.01, counting(1, 150))
+  for other in [summary_of(0.02, counting(1, 150)), highest_first(counting(1, 150)), full_of(7)] {
+    before = (summary.snapshot(), other.snapshot())
+    expect summary.combine(other) fails _
+    expect (summary.snapshot(), other.snapshot()) == before
+  }
+}
+
 test "a different order shows in a value that's still waiting" {
   var summary = Summary<Int>.new(0.01)
   other = highest_first(List.filled(100, 7) + [8])
@@ -150,20 +159,6 @@ test "a NaN that another summary let in is refused" {
   careless.add(F64.nan())
   expect summary.combine(careless) fails CombineError.different_order
   expect summary.count == 1 and summary.max() == 1.0
-}
-
-test "the count can reach 2^56, but not pass it" {
-  var summary = full_of(7)
-  expect summary.count == 1 << 56 and summary.quantile(0.5) == 7
-
-  expect summary.combine(summary) fails CombineError.count_too_large
-  expect summary.combine(summary_of(0.01, [8])) fails CombineError.count_too_large
-  summary.combine(Summary<Int>.new(0.01))
-  expect summary.count == 1 << 56 and summary.max() == 7 and summary.rank(8) == 1 << 56
-
-  // With several reasons, the error comes first, and then the order.
-  expect summary.combine(summary_of(0.02, [8])) fails CombineError.larger_error
-  expect summary.combine(highest_first([1, 2])) fails CombineError.different_order
 }
 
 test "durations can be combined, though they can't be written as JSON" {

@@ -1,6 +1,11 @@
 // Checks what happens at the count's limit, which a snapshot or combining can reach at once.
-import quantiles { CountTooLarge, Incomparable, RankError, Sample, Snapshot, Summary }
-import ./helpers { counting, full_of, summary_of, through_json }
+import json
+import quantiles {
+  CombineError, CountTooLarge, ErrorTooSmall, Incomparable, RankError, Sample, Snapshot, Summary,
+}
+import ./helpers {
+  counting, expect_same_answers, full_of, highest_first, summary_of, through_json, try_changing,
+}
 
 // Restores a snapshot that says it has seen this many sevens.
 fn sevens(error: RankError, count: Size) -> Summary<Int> {
@@ -39,4 +44,49 @@ test "adding goes right up to the limit, wherever in a batch that falls" {
   before = summary.snapshot()
   expect summary.add(50) fails CountTooLarge {}
   expect summary.count == 1 << 56 and summary.snapshot() == before
+}
+
+test "combining can reach a count of 2^56, but not pass it" {
+  var summary = full_of(7)
+  expect summary.count == 1 << 56 and summary.quantile(0.5) == 7
+
+  expect summary.combine(summary) fails CombineError.count_too_large
+  expect summary.combine(summary_of(0.01, [8])) fails CombineError.count_too_large
+  summary.combine(Summary<Int>.new(0.01))
+  expect summary.count == 1 << 56 and summary.max() == 7 and summary.rank(8) == 1 << 56
+
+  // With several reasons, the error comes first, and then the order.
+  expect summary.combine(summary_of(0.02, [8])) fails CombineError.larger_error
+  expect summary.combine(highest_first([1, 2])) fails CombineError.different_order
+}
+
+test "the error can be changed at the largest count" {
+  var summary = full_of(7)
+  expect summary.change_error(0.000000001) fails ErrorTooSmall {}
+
+  expect try_changing(edit summary, each(0.02, 0.999999999))
+  expect summary.count == 1 << 56 and summary.quantile(0.5) == 7 and summary.rank(8) == 1 << 56
+}
+
+test "a snapshot's size follows what's held, even at the largest count" {
+  summary = full_of(7)
+  expect json.encode(summary.snapshot()).size < 100 * (summary.retained() + 1)
+  expect_same_answers(through_json(summary), summary, [7, 8])
+}
+
+test "levels that each double the error stay small and accurate, all the way to 2^56 values" {
+  var level = summary_of(0.000003, counting(1, 1 << 8))
+  for _ in 0..12 {
+    var next = Summary<Int>.new(RankError.units(2 * level.error.units))
+    for _ in 0..16 { next.combine(level) }
+    level = next
+  }
+
+  // Each of the 256 values is there 2^48 times.
+  expect level.count == 1 << 56 and level.retained() < 500
+  for value in 1..=257 {
+    expect (level.rank(value) - ((value - 1) << 48)).abs() <= level.tolerance()
+  }
+
+  expect level.min() == 1 and level.max() == 256 and level.quantile(0.5) is some(125..=132)
 }

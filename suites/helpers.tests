@@ -134,3 +134,16 @@ pub fn room_for(count: Int, batch_size: Int) -> Int {
   doublings = F64(max(count / batch_size, 1)).log2().to_int() else panic("it's finite")
   batch_size * (doublings + 3)
 }
+
+// Tries a change, checks what the rules say of either outcome, and returns whether it was accepted.
+pub fn try_changing<T: Owned + Copy + Equal>(edit summary: Summary<T>, error: RankError) -> Bool {
+  before = copy summary
+  summary.change_error(error) catch _ {
+    expect error < before.error and before.retained() < before.count
+    expect summary.snapshot() == before.snapshot()
+    return false
+  }
+
+  expect summary.error == error and summary.retained() <= before.retained()
+  true
+}

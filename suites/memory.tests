@@ -3,7 +3,7 @@
 import quantiles { RankError, Sample, Snapshot, Summary }
 import random
 import sim
-import ./helpers { Arrival, counting, room_for, stream_of, summary_of }
+import ./helpers { Arrival, room_for, stream_of, summary_of }
 
 test "memory stays logarithmic, whatever the arrival order" {
   batch_size = each(2, 10, 100)
@@ -94,23 +94,6 @@ test "memory stays logarithmic if the error changes so often that no batch is fi
 
     expect summary.retained() <= room_for(summary.count, 20)
   }
-}
-
-test "levels that each double the error stay small and accurate, all the way to 2^56 values" {
-  var level = summary_of(0.000003, counting(1, 1 << 8))
-  for _ in 0..12 {
-    var next = Summary<Int>.new(RankError.units(2 * level.error.units))
-    for _ in 0..16 { next.combine(level) }
-    level = next
-  }
-
-  // Each of the 256 values is there 2^48 times.
-  expect level.count == 1 << 56 and level.retained() < 500
-  for value in 1..=257 {
-    expect (level.rank(value) - ((value - 1) << 48)).abs() <= level.tolerance()
-  }
-
-  expect level.min() == 1 and level.max() == 256 and level.quantile(0.5) is some(125..=132)
 }
 
 // The other tests of memory believe `retained`. This one weighs a copy of the whole summary, with

@@ -1,9 +1,9 @@
 // Checks that a summary survives being saved, and that a damaged snapshot is refused.
-import json { Json }
+import json
 import quantiles { RankError, RestoreError, Sample, Snapshot, Summary }
 import ./helpers {
-  Arrival, Nudge, Percent, counting, error_of, expect_same_answers, full_of, highest_first,
-  is_in_key_order, keys_of, stream_of, summary_of, through_json,
+  Arrival, Nudge, Percent, counting, error_of, expect_same_answers, is_in_key_order, keys_of,
+  stream_of, summary_of, through_json,
 }
 
 test "a restored summary answers as the original does, before and after more values" {
@@ -80,21 +80,6 @@ test "floats come back from JSON bit for bit" (offered: List<F64>) {
   cuts = summary.partition(values.size) else []
   restored_cuts = through_json(summary).partition(values.size) else []
   expect restored_cuts.map(cut => cut.bits()) == cuts.map(cut => cut.bits())
-}
-
-test "a snapshot's size follows what's held, even at the largest count" {
-  summary = full_of(7)
-  expect json.encode(summary.snapshot()).size < 100 * (summary.retained() + 1)
-  expect_same_answers(through_json(summary), summary, [7, 8])
-}
-
-test "a refusal leaves both summaries as they were" {
-  var summary = summary_of(0.01, counting(1, 150))
-  for other in [summary_of(0.02, counting(1, 150)), highest_first(counting(1, 150)), full_of(7)] {
-    before = (summary.snapshot(), other.snapshot())
-    expect summary.combine(other) fails _
-    expect (summary.snapshot(), other.snapshot()) == before
-  }
 }
 
 // Snapshots outlive the program that wrote them, so this text has to go on being read.
