@@ -223,7 +223,7 @@ For changing the error:
 - That a snapshot comes back from JSON unchanged, which JSON is accepted, which reason is given for refusing one, including an unknown version with any other fields, and that `combine` refuses a summary whose values show another order.
 - That importing the package gives a program nothing to prove, even with a comparison that can overflow or panic. test/importer.sh builds one, a server's shared summary with `claim never panics`, and the examples above.
 - That an importer's own `claim never panics` is proved. test/never_panics.sh tries each call for floats, and slow/never_panics.sh does for integers, durations, text, bytes and a record too.
-- That `min` and `max` take about as long as `rank`, which test/ends.stet times.
+- That `min` and `max` take about as long as `rank`, which test/min_max_speed.stet times.
 - Rounding a float with `near`, the sizes of parts, and the way to get no empty ones.
 
 The tests also compare every kind of answer with sorting the whole stream, after any mix of adding, combining and changing the error. test/fleet.stet sends 200 servers' summaries through JSON.

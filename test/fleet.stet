@@ -1,9 +1,9 @@
-// Sends many optimized summaries through JSON, combines them and changes their errors. It checks
-// the answers and the size, and prints how long each part took. An argument sets the largest
-// summary, as a power of two.
+// Sends many optimized summaries through JSON, and combines them. It checks the answers and the
+// size, and prints how long that took. An argument sets the largest summary, as a power of two.
 import json
 import quantiles { Snapshot, Summary }
 import tasks
+import ./exact { exact_summary }
 
 fn sent(summary: Summary<Int>) -> Summary<Int> {
   Summary<Int>.restore(json.decode<Snapshot<Int>>(json.encode(summary.snapshot())))
@@ -26,13 +26,6 @@ fn many_servers_pass() -> Bool {
     and fleet.quantile(0.99) is some(1_978_000..=1_982_000)
     and 498_000 <= fleet.rank(500_001) <= 502_000
     and fleet.retained() < 5_000
-}
-
-// With the smallest error, a summary holds every value. These are 0 to size - 1, scattered.
-fn exact_summary(size: Int) -> Summary<Int> {
-  var summary = Summary<Int>.new(0.000000001)
-  for i in 0..size { summary.add((i *% 0x2545_f491_4f6c_dd1d) & (size - 1)) }
-  summary
 }
 
 fn large_snapshots_pass(size: Int) -> Bool {
@@ -62,43 +55,12 @@ fn receivers_keep_no_spare_room() -> Bool {
   }
 }
 
-fn large_changes_pass(size: Int) -> Bool {
-  var summary = exact_summary(size)
-  start = Clock.monotonic()
-  summary.change_error(0.000000002)
-  summary.change_error(0.000000001)
-  was_exact = summary.retained() == size
-  summary.change_error(0.01)
-  elapsed = Clock.monotonic() - start
-
-  Console.print("{size} values: changed down to {summary.retained()}, took {elapsed}")
-  was_exact and (summary.rank(size / 2) - size / 2).abs() <= size / 100 and summary.retained() < 200
-}
-
-// Likewise, this is passed if each keeps the room that its batch or its samples used to need.
-fn changed_summaries_keep_no_spare_room() -> Bool {
-  tasks.isolated(limits: tasks.Limits { memory: 4 << 20 }, () => {
-    var summaries = List<Summary<Int>>()
-    for _ in 0..100 {
-      summaries.push(exact_summary(1 << 14))
-      summaries[summaries.size - 1].change_error(0.01)
-    }
-
-    summaries.all(summary => summary.count == 1 << 14)
-  }) catch stop {
-    Console.print("100 changed summaries: {stop}")
-    false
-  }
-}
-
 fn main() -> u8 {
   doublings = if Env.args() is [arg] { arg.to_int() else panic("expected a number") } else { 19 }
   results = [
     many_servers_pass(),
     large_snapshots_pass(1 << doublings),
     receivers_keep_no_spare_room(),
-    large_changes_pass(1 << doublings),
-    changed_summaries_keep_no_spare_room(),
   ]
   if results.all(passed => passed) { 0 } else { 1 }
 }

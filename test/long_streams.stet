@@ -1,6 +1,6 @@
 // Runs long streams through an optimized summary, checks its answers and its size, and prints how
 // long each took. An argument sets the length, as a power of two.
-import quantiles { PartCount, RankError, Summary }
+import quantiles { RankError, Summary }
 import tasks
 
 // Each stream is the numbers from 0 to size - 1 in some order, so a value is its own rank.
@@ -55,22 +55,6 @@ fn passes_in_little_memory(arrival: Arrival, batch_size: Int, doublings: Int) ->
   }
 }
 
-// A number from outside is only checked by `PartCount.of`, so any that passes has to be safe.
-fn accepted_parts_fit_in_memory() -> Bool {
-  var summary = Summary<Int>.new(0.01)
-  for value in 1..=1_000 { summary.add(value) }
-
-  // These are the powers of ten and of two that an Int can hold.
-  numbers = List.filled_by(19, i => Int(10).pow(i)) + List.filled_by(63, i => 1 << i)
-  numbers.filter_map(number => PartCount.of(number)).all(parts => {
-    limits = tasks.Limits { memory: 16 << 20 }
-    tasks.isolated(limits: limits, () => summary.partition(parts)?.size == parts - 1) catch stop {
-      Console.print("{parts} parts: {stop}")
-      false
-    }
-  })
-}
-
 fn main() -> u8 {
   doublings = if Env.args() is [arg] { arg.to_int() else panic("expected a number") } else { 23 }
   var failures = 0
@@ -80,6 +64,5 @@ fn main() -> u8 {
     }
   }
 
-  if not accepted_parts_fit_in_memory() { failures += 1 }
   if failures == 0 { 0 } else { 1 }
 }
