@@ -161,7 +161,9 @@ pub fn are_in_order<T: Owned + Copy>(samples: [Sample<T>], order: Order<T>) -> B
   true
 }
 
-// Checks the bounds and bands of samples that came from outside.
+// Returns whether the samples' bounds rise from rank 1 to `count` with no gap that's too wide, and
+// their bands are in range. Restoring asks this of samples from outside, and `change_error` asks it
+// of a summary's own, to decide whether they can meet a smaller error.
 pub fn ranks_fit<T: Owned>(samples: [Sample<T>], count: Size, widest_gap: Int) -> Bool {
   claim if widest_gap >= 1 {
     result == (is_ranked(samples, count, widest_gap) and have_bands(samples))

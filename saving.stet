@@ -112,6 +112,10 @@ pub fn decode_snapshot<Saved: Owned + Json>(source: [u8]) -> Saved fails Restore
 data Versioned is Json { version: json.Number }
 
 // Returns the version of a well-formed JSON object, if it's an integer.
+//
+// An Int field would fail on a version that's too long for it, which would then look like damage.
+// So the field is a `json.Number`, which keeps the number as it was written. Its own `int` refuses
+// 2.0 and 2e0, so it's put in a tree, whose `decimal` reads those exactly.
 fn version_in(source: [u8]) -> Int? {
   Versioned { version } = json.decode<Versioned>(source) catch _ { return none }
   json.Tree.number(version).root().decimal(Int.min_value(), Int.max_value(), places: 0) catch _ {

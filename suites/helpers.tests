@@ -1,6 +1,6 @@
 // The helpers that more than one suite uses. A suite imports these, and never another suite.
 import json { Json }
-import quantiles { Fraction, RankError, Sample, Snapshot, Summary }
+import quantiles { Fraction, RankError, Sample, Snapshot, Summary, decode_snapshot }
 import random
 
 pub const billion = 1_000_000_000
@@ -79,8 +79,13 @@ pub fn samples_of(rows: [(Int, Int, Int)]) -> List<Sample<Int>> {
   rows.map(((value, min_rank, max_rank)) => Sample { value, min_rank, max_rank })
 }
 
+// Saves a summary and restores it, in the way that the README shows.
 pub fn through_json<T: Owned + Copy + Ordered + Json>(summary: Summary<T>) -> Summary<T> {
-  Summary<T>.restore(json.decode<Snapshot<T>>(json.encode(summary.snapshot())))
+  text = json.encode(summary.snapshot())
+
+  // Some importers use `json.decode`, so that has to read the whole snapshot back too.
+  expect json.encode(json.decode<Snapshot<T>>(text)) == text
+  Summary<T>.restore(decode_snapshot(text))
 }
 
 pub fn expect_same_answers<T: Owned + Copy + Equal>(a: Summary<T>, b: Summary<T>, probes: [T]) {

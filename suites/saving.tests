@@ -1,6 +1,6 @@
 // Checks that a summary survives being saved, and that a damaged snapshot is refused.
 import json
-import quantiles { RankError, RestoreError, Sample, Snapshot, Summary }
+import quantiles { CountTooLarge, RankError, RestoreError, Sample, Snapshot, Summary }
 import ./helpers {
   Arrival, Nudge, Percent, counting, error_of, expect_same_answers, is_in_key_order, keys_of,
   stream_of, summary_of, through_json,
@@ -251,7 +251,7 @@ test "an edited snapshot is refused, or else gives only its own values and later
     held = snapshot.samples.map(sample => sample.value) + snapshot.pending
     expect_only_values_from(summary, held)
     for value in later {
-      if summary.count < Size.largest() { summary.add(value) }
+      summary.add(value) catch CountTooLarge(_) {}
     }
 
     summary.combine(summary) catch :count_too_large {}

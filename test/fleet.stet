@@ -1,12 +1,12 @@
 // Sends many optimized summaries through JSON, and combines them. It checks the answers and the
 // size, and prints how long that took. An argument sets the largest summary, as a power of two.
 import json
-import quantiles { Snapshot, Summary }
+import quantiles { Summary, decode_snapshot }
 import tasks
 import ./exact { exact_summary }
 
 fn sent(summary: Summary<Int>) -> Summary<Int> {
-  Summary<Int>.restore(json.decode<Snapshot<Int>>(json.encode(summary.snapshot())))
+  Summary<Int>.restore(decode_snapshot(json.encode(summary.snapshot())))
 }
 
 // The servers take turns to get the numbers from 1 to two million.
