@@ -3,7 +3,7 @@
 
 pub module
 
-part saving, proofs/batches, proofs/changing, proofs/joining, proofs/rising
+part saving, proofs/batches, proofs/changing, proofs/combining, proofs/rising
 
 import json { Json }
 import ./bands {
@@ -11,7 +11,7 @@ import ./bands {
   survivors_have_bands, are_well_kept, newcomers_have_room, samples_are_few, survivors_have_room,
   survivors_stay_light,
 }
-import ./combining { Source, interleaved }
+import ./interleaving { Source, interleaved }
 import ./compression { compressed, promote, promote_through, survivors_stay_true }
 import ./order { History, Order, appears_in }
 import ./samples as sampling {

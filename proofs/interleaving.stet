@@ -1,6 +1,6 @@
 // Why `interleaved` keeps every sample's bounds true, a step at a time.
 
-part of combining
+part of interleaving
 
 // The two ends of the gap that's just before samples[at].
 spec fn floor_at<T: Owned>(samples: [Sample<T>], at: Int) -> Int {
