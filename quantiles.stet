@@ -3,7 +3,8 @@
 
 pub module
 
-part saving, proofs/batches, proofs/changing, proofs/combining, proofs/rising
+part adding, combining, changing, saving
+part proofs/adding, proofs/combining, proofs/changing, proofs/rising
 
 import json { Json }
 import ./bands {
@@ -56,37 +57,6 @@ pub data Incomparable {}
 Incomparable is Shown {
   fn text(self) -> Text {
     "the value can't be ordered: it holds a NaN, or the comparison uses < in place of <="
-  }
-}
-
-// The failure for adding to a summary whose count is at its limit.
-pub data CountTooLarge {}
-
-CountTooLarge is Shown {
-  fn text(self) -> Text {
-    "the summary already has 2^56 values, which is all that it can count"
-  }
-}
-
-// Why one summary can't take in another.
-pub type CombineError = larger_error | different_order | count_too_large
-
-CombineError is Shown {
-  fn text(self) -> Text {
-    match self {
-      :larger_error => "the other summary has a larger error than this one"
-      :different_order => "the other summary's values don't follow this one's order"
-      :count_too_large => "the two summaries have more than 2^56 values between them"
-    }
-  }
-}
-
-// The failure for a change to an error that the summary's answers couldn't keep to.
-pub data ErrorTooSmall {}
-
-ErrorTooSmall is Shown {
-  fn text(self) -> Text {
-    "the summary has already dropped values that so small an error needs"
   }
 }
 
@@ -148,213 +118,6 @@ pub fn Summary.ordered_by(error: RankError, take at_most: fn(T, T) -> Bool) -> S
     sampled: proof_only(History { values: [] }),
     only_added: proof_only(true),
   }
-}
-
-// Adds a value to the stream. One that's refused leaves the summary as it was.
-pub fn Summary.add(edit self, take value: T) fails Incomparable | CountTooLarge {
-  spec is_comparable = (old self).order.at_most(old value, old value)
-
-  claim (fails Incomparable) == not is_comparable
-  claim (fails CountTooLarge) == (is_comparable and (old self).stream().size == 1 << 56)
-  claim if fails { identical(self, old self) }
-  claim if succeeds { identical(@stream(), (old self).stream() + [old value]) }
-  claim @error == old @error and identical(@order, old @order)
-  claim @was_only_added_to() == (old self).was_only_added_to()
-
-  if not @order.at_most(value, value) { fail Incomparable {} }
-  if @count == Size.largest() { fail CountTooLarge {} }
-
-  // A batch is just enough values to allow one more rank of error.
-  batch_size = whole.ceil_div(@error.units)
-  if @pending.size + 1 < batch_size {
-    @pending.push(value)
-    @count += 1
-  } else {
-    @finish_batch(value, batch_size)
-  }
-}
-
-// Adds a batch's last value, merges the batch into the samples, and drops the samples that are no
-// longer needed.
-fn Summary.finish_batch(edit self, take value: T, batch_size: Int) {
-  proved require @order.at_most(value, value)
-  proved require batch_size == values_per_rank(@error) and batch_size == @pending.size + 1
-  require batch_size > 0
-
-  claim identical(@stream(), (old self).stream() + [old value])
-  claim @error == old @error and identical(@order, old @order)
-  claim @was_only_added_to() == (old self).was_only_added_to()
-
-  @pending.push(value)
-  @count += 1
-  batch_number = @count / batch_size
-  widest_gap = 2 * tolerance_of(@error, @count) + 1
-
-  sampled = @sampled
-  spec arrived = @pending
-  spec old_count = sampled.values.size
-  spec old_gap = gap_limit(@error, old_count)
-  proof a_batch_widens_gaps(@error, old_count)
-  @sampled = proof_only(History { values: @sampled.values + @pending })
-
-  promote(edit @samples, batch_number)
-  spec aged = @samples
-  proof survivors_stay_true(old @samples, aged, sampled.values, @order)
-  proof aging_keeps_bands(old @samples, aged, batch_number)
-  proof if @only_added { aging_keeps_room(old @samples, aged, batch_number, old_gap) }
-
-  @order.sort(edit @pending)
-  samples = merged(replace(edit @samples, []), @pending, @order, sampled, proof_only(old_gap))
-  proof reordering_keeps_truth(samples, sampled.values, @pending, arrived, @order)
-  proof newcomers_have_bands(aged, samples, old_gap)
-  proof if @only_added {
-    newcomers_have_room(aged, samples, batch_number, old_gap, widest_gap)
-    a_batch_stays_light(old @samples, aged, samples, old_count, batch_number, batch_size, old_gap)
-  }
-
-  prove is_ranked(samples, @count, widest_gap)
-
-  // The merged samples are true of the whole stream.
-  prove if @order.is_consistent() { describes(samples, @sampled.values, @order) }
-  spec uncompressed = samples
-  @samples = compressed(samples, widest_gap)
-
-  // Dropping some leaves the rest true, and keeps what the bound on memory needs.
-  proof survivors_stay_true(uncompressed, @samples, @sampled.values, @order)
-  proof survivors_have_bands(uncompressed, @samples)
-  proof if @only_added {
-    survivors_have_room(uncompressed, @samples, batch_number, widest_gap)
-    survivors_stay_light(uncompressed, @samples, @count, batch_number, batch_size)
-  }
-
-  @pending.clear()
-}
-
-// Takes in another summary, so that this one stands for both streams. The two have to use the same
-// order, which can only be checked on the values that the other holds. One that's refused leaves
-// this summary as it was.
-//
-// Memory keeps to its limit if the other's error is at most half of this one's.
-pub fn Summary.combine(edit self, other: Summary<T>) fails CombineError {
-  spec before = old self
-  spec total = before.stream().size + other.stream().size
-  spec is_allowed = other.error <= before.error and total <= Size.largest()
-
-  claim (fails :larger_error) == (other.error > before.error)
-  claim if fails :count_too_large { total > Size.largest() }
-  claim if before.has_order_of(other) and @order.is_consistent() { succeeds == is_allowed }
-  claim if fails or other.stream().size == 0 { identical(self, before) }
-  claim if succeeds { is_allowed and @count == total }
-  claim if succeeds and before.has_order_of(other) {
-    identical(@stream(), before.stream() + other.stream())
-  }
-
-  claim @error == before.error and @has_order_of(before)
-  claim @held() <= before.held() + other.held()
-
-  if other.error > @error { fail :larger_error }
-  theirs = other.all_samples()
-  proof true_samples_follow(
-    theirs,
-    other.stream(),
-    gap_limit(other.error, other.count),
-    other.order,
-  )
-  if not are_comparable(theirs, @order) or not are_in_order(theirs, @order) {
-    fail :different_order
-  }
-
-  if other.count > Size.largest() - @count { fail :count_too_large }
-
-  // Ending the waiting batch early would change later answers.
-  if other.count == 0 { return }
-
-  spec their = @source_for(other, theirs)
-  proof @source_fits(other, theirs)
-  proof gaps_add_up(@error, @count, other.error, other.count)
-  @take_in(theirs, other.count, proof_only(their))
-}
-
-// Gives the summary a new error, which covers the values that it already has too. A larger one is
-// always accepted, and lets it drop samples. A smaller one is refused if it has already dropped too
-// many, and that leaves the summary as it was.
-pub fn Summary.change_error(edit self, error: RankError) fails ErrorTooSmall {
-  spec before = old self
-
-  claim if error < before.error {
-    succeeds == is_ranked(before.all_samples(), before.count, gap_limit(error, before.count))
-  }
-
-  claim if allowed_error(error, before.count) >= before.tolerance() { succeeds }
-  claim if error >= before.error or before.held() == before.count { succeeds }
-  claim if succeeds { @error == error }
-  claim if fails or error == before.error { identical(self, before) }
-  claim identical(@stream(), before.stream()) and @has_order_of(before)
-  claim @held() <= before.held()
-
-  // Ending the waiting batch early would change later answers.
-  if error == @error { return }
-
-  samples = @all_samples()
-  proof close_enough_for(error, samples, @count, @error)
-  if not ranks_fit(samples, @count, 2 * tolerance_of(error, @count) + 1) { fail ErrorTooSmall {} }
-  @start_again(samples, error)
-}
-
-// The bands count batches of the old size, so the samples start again in a new summary. There
-// they're all the same age, and no band keeps one from being dropped.
-//
-// Inside `change_error`, this would take a longer search than importers get for some types.
-fn Summary.start_again(edit self, samples: [Sample<T>], error: RankError) {
-  proved require @is_covered_by(samples) and is_ranked(samples, @count, gap_limit(error, @count))
-
-  claim @error == error and identical(@stream(), (old self).stream()) and @has_order_of(old self)
-  claim @held() <= samples.size
-
-  spec source = Source { stream: @stream(), widest_gap: gap_limit(error, @count) }
-  var changed = Summary.ordered_by(error, @order.at_most)
-  changed.take_in(samples, @count, proof_only(source))
-  self = changed
-}
-
-// Joins another summary's samples with this one's and its waiting batch, and drops those that are
-// no longer needed.
-fn Summary.take_in(edit self, theirs: [Sample<T>], added: Size, their: ProofOnly<Source<T>>) {
-  spec our = Source { stream: (old self).stream(), widest_gap: gap_limit(old @error, old @count) }
-
-  proved require added == their.stream.size and @count + added <= Size.largest()
-  proved require is_ranked(theirs, added, their.widest_gap) and @order.can_compare(their.stream)
-  proved require if @order.is_consistent() { describes(theirs, their.stream, @order) }
-  proved require gap_limit(@error, @count) + their.widest_gap - 1
-    <= gap_limit(@error, @count + added)
-
-  claim identical(@stream(), our.stream + their.stream)
-  claim @error == old @error and identical(@order, old @order)
-  claim @held() <= (old self).held() + theirs.size
-
-  var samples = interleaved(@all_samples(), theirs, @order, proof_only(our), their)
-  spec joined = samples
-  batch_size = whole.ceil_div(@error.units)
-  batches_before = (@count - @pending.size) / batch_size
-
-  @pending.clear()
-  @count += added
-  @sampled = proof_only(History { values: our.stream + their.stream })
-  @only_added = proof_only(false)
-  widest_gap = 2 * tolerance_of(@error, @count) + 1
-
-  // The samples age as if the other's values had all been added just now, and then the batches
-  // that they'd fill had passed. The other's gaps use up at most half of the room that those
-  // batches make, if it has half the error, so older samples still have more room than younger.
-  promote_through(edit samples, batches_before, @count / batch_size)
-  spec aged = samples
-  proof same_bounds(joined, aged, @count, our.widest_gap + their.widest_gap - 1, widest_gap)
-  proof survivors_stay_true(joined, aged, @sampled.values, @order)
-
-  @samples = compressed(samples, widest_gap)
-  proof survivors_stay_true(aged, @samples, @sampled.values, @order)
-  proof survivors_have_bands(aged, @samples)
-  @samples.shrink_to_fit()  // There's room for all of the other's, which may be far more.
 }
 
 // Returns how many ranks an answer may be off by, which is the error times the count, rounded down.
