@@ -1,10 +1,13 @@
 // A Greenwald-Khanna summary, which answers quantile, rank and partition queries about a stream
 // that's too long to keep.
+//
+// This file has the summary's state, and the types that its calls share. Each job is in the part
+// that's named for it, and its lemmas are in the file of that name in proofs/.
 
 pub module
 
-part adding, combining, changing, saving
-part proofs/adding, proofs/combining, proofs/changing, proofs/rising
+part adding, combining, changing, queries, saving, definitions
+part proofs/adding, proofs/combining, proofs/changing, proofs/queries
 
 import json { Json }
 import ./bands {
@@ -140,233 +143,4 @@ pub fn Summary.retained(self) -> Int {
 
   proof if @only_added { @holds_few_samples() }
   @samples.size + @pending.size
-}
-
-// Returns the value that a fraction of the stream is at or below, or none if the stream is empty.
-// Each call takes a pass over the summary, so use `quantiles` to ask for many.
-pub fn Summary.quantile(self, fraction: Fraction) -> T? {
-  claim (result is none) == (@stream().size == 0)
-  claim if result is some(value) { @is_quantile(value, fraction.units, 1_000_000_000) }
-  claim if result is some(value) { @is_answer(value, fraction.units, 1_000_000_000) }
-
-  if @count == 0 { return none }
-  @value_at(@all_samples(), fraction.units, whole)
-}
-
-// Returns the quantile for each fraction, or none if the stream is empty.
-pub fn Summary.quantiles(self, fractions: [Fraction]) -> List<T>? {
-  claim (result is none) == (@stream().size == 0)
-  claim if result is some(values) {
-    values.size == fractions.size
-      and every i, value in values { @is_quantile(value, fractions[i].units, 1_000_000_000) }
-  }
-
-  claim if result is some(values) {
-    every i, value in values { @is_answer(value, fractions[i].units, 1_000_000_000) }
-  }
-
-  claim if result is some(values) and @order.is_consistent() {
-    every i, low in fractions {
-      every j, high in fractions {
-        if low <= high { @order.at_most(values[i], values[j]) }
-      }
-    }
-  }
-
-  if @count == 0 { return none }
-  samples = @all_samples()
-  values = fractions.map(fraction => @value_at(samples, fraction.units, whole))
-  proof @quantiles_rise(samples, fractions, values)
-  values
-}
-
-// Returns the exact minimum, or none if the stream is empty.
-pub fn Summary.min(self) -> T? {
-  claim (result is none) == (@stream().size == 0)
-  claim if result is some(value) and @order.is_consistent() {
-    appears_in(@stream(), value) and every other in @stream() { @order.at_most(value, other) }
-  }
-
-  if @count == 0 { return none }
-  if @samples.is_empty() { return @order.lowest(@pending[0], @pending) }
-
-  first = @samples[0].value
-  proof @order.ends_are_extreme(@sampled.values, first)
-  @order.lowest(first, @pending)
-}
-
-// Returns the exact maximum, or none if the stream is empty.
-pub fn Summary.max(self) -> T? {
-  claim (result is none) == (@stream().size == 0)
-  claim if result is some(value) and @order.is_consistent() {
-    appears_in(@stream(), value) and every other in @stream() { @order.at_most(other, value) }
-  }
-
-  if @count == 0 { return none }
-  if @samples.is_empty() { return @order.highest(@pending[0], @pending) }
-
-  last = @samples[@samples.size - 1].value
-  proof @order.ends_are_extreme(@sampled.values, last)
-  @order.highest(last, @pending)
-}
-
-// Returns roughly how many values are strictly below this one, which needn't be in the stream.
-pub fn Summary.rank(self, value: T) -> Int fails Incomparable {
-  claim fails == not @order.at_most(value, value)
-  claim if succeeds { 0 <= result <= @stream().size }
-  claim if succeeds and @order.is_consistent() {
-    (result - @order.count_below(@stream(), value)).abs() <= allowed_error(@error, @stream().size)
-  }
-
-  if not @order.at_most(value, value) { fail Incomparable {} }
-  spec allowed = allowed_error(@error, @sampled.values.size)
-
-  // The pending values are counted exactly, so all of the error is the samples'.
-  proof @order.counts_add_up(@sampled.values, @pending, value)
-  estimate_below(@samples, value, @order, @sampled, proof_only(allowed))
-    + @pending.count(other => not @order.at_most(value, other))
-}
-
-// Returns the `parts - 1` values that cut the stream into equally populated parts, in order, or
-// none if the stream is empty. A part ends with its cut. A value that fills more than one part may
-// be several cuts, and the parts between those are empty. So is a part after the maximum.
-pub fn Summary.partition(self, parts: PartCount) -> List<T>? {
-  claim (result is none) == (@stream().size == 0)
-  claim if result is some(cuts) {
-    cuts.size == parts - 1 and every i, cut in cuts { @is_quantile(cut, i + 1, parts) }
-  }
-
-  claim if result is some(cuts) {
-    every i, cut in cuts { @is_answer(cut, i + 1, parts) }
-  }
-
-  claim if result is some(cuts) and @order.is_consistent() { @order.is_sorted(cuts) }
-
-  if @count == 0 { return none }
-  samples = @all_samples()
-  cuts = List.filled_by(parts - 1, index => @value_at(samples, index + 1, parts))
-  proof @cuts_rise(samples, parts, cuts)
-  cuts
-}
-
-// Returns samples that cover the pending values too. It works on copies, so that asking a question
-// never changes a later answer.
-fn Summary.all_samples(self) -> List<Sample<T>> {
-  claim @is_covered_by(result)
-  claim result.size == @samples.size + @pending.size and have_bands(result)
-
-  var batch = copy @pending
-  @order.sort(edit batch)
-  samples = merged(@samples, batch, @order, @sampled, proof_only(gap_limit(@error, @count)))
-  proof reordering_keeps_truth(samples, @sampled.values, batch, @pending, @order)
-  samples
-}
-
-// Returns the value that's `part / parts` of the way through the stream.
-fn Summary.value_at(self, samples: [Sample<T>], part: Int, parts: Int) -> T {
-  proved require @count > 0 and @is_covered_by(samples)
-  require 0 <= part <= parts, parts >= 1
-
-  claim @is_quantile(result, part, parts)
-  claim is_read_from(samples, exact_rank(part, parts, @count), result)
-
-  rank = rank_at(part, parts, @count)
-  at = nearest(samples, rank)
-
-  // No gap is wider than twice the error, so the nearest sample's bounds are within it.
-  proof nearest_is_close(samples, @count, allowed_error(@error, @count), rank, at)
-  proof if @order.is_consistent() { @order.ends_are_extreme(@stream(), samples[at].value) }
-  samples[at].value
-}
-
-// Returns the lowest rank that has `part / parts` of the values at or below it.
-fn rank_at(part: Int, parts: Int, count: Size) -> Size {
-  require 0 <= part <= parts, parts >= 1
-
-  claim result == exact_rank(part, parts, count)
-  claim if count > 0 { 1 <= result <= count }
-  claim if part == 0 { result == 1 }
-  claim if part == parts and count > 0 { result == count }
-
-  max(count.mul_div(part, parts, :ceiling) else never, 1)
-}
-
-// The claims above are written in terms of these definitions, which are never compiled.
-
-// Every value that has been added or taken in, as it came. For the values that came from a
-// snapshot, or from a summary with another order, it has a stand-in that fits their samples.
-pub spec fn Summary.stream(self) -> [T] { @sampled.values + @pending }
-
-// What `retained` returns.
-pub spec fn Summary.held(self) -> Int { @samples.size + @pending.size }
-
-pub spec fn Summary.was_only_added_to(self) -> Bool { @only_added }
-pub spec fn Summary.has_order_of(self, other: Summary<T>) -> Bool { identical(@order, other.order) }
-
-// The error times the count, rounded down.
-pub spec fn allowed_error(error: RankError, count: Int) -> Int {
-  count * error.units / 1_000_000_000
-}
-
-// How many more values it takes to allow one more rank of error, which is 1 / error, rounded up.
-pub spec fn values_per_rank(error: RankError) -> Int {
-  claim result >= 2
-
-  Int(1_000_000_000).ceil_div(error.units)
-}
-
-// A summary holds fewer values than this. `bit_width` is the base-2 logarithm, rounded down,
-// plus 1.
-pub spec fn memory_limit(error: RankError, count: Size) -> Int {
-  values_per_rank(error) * (6 * allowed_error(error, count).bit_width() + 7)
-}
-
-// An answer is off by at most half of a gap between samples, so this is the widest that one can be.
-spec fn gap_limit(error: RankError, count: Int) -> Int { 2 * allowed_error(error, count) + 1 }
-
-// Where sorting would find the value that's `part / parts` of the way through, counting from 1.
-pub spec fn exact_rank(part: Int, parts: Int, count: Int) -> Int {
-  if parts < 1 { 1 } else { max((count * part).ceil_div(parts), 1) }
-}
-
-// The value is in the stream, and sorting could put it within the error of the exact rank. At
-// either end, there's no error.
-pub spec fn Summary.is_quantile(self, value: T, part: Int, parts: Int) -> Bool {
-  stream = @stream()
-  rank = exact_rank(part, parts, stream.size)
-  allowed = allowed_error(@error, stream.size)
-  if @order.is_consistent() {
-    @order.lies_within(stream, value, rank - allowed, rank + allowed)
-      and (part != 0 or every other in stream { @order.at_most(value, other) })
-      and (part != parts or every other in stream { @order.at_most(other, value) })
-  }
-}
-
-spec fn Summary.is_covered_by(self, samples: [Sample<T>]) -> Bool {
-  is_ranked(samples, @count, gap_limit(@error, @count))
-    and if @order.is_consistent() { describes(samples, @stream(), @order) }
-}
-
-// The value is the one that this summary gives for that point in the stream.
-pub spec fn Summary.is_answer(self, value: T, part: Int, parts: Int) -> Bool {
-  is_read_from(@all_samples(), exact_rank(part, parts, @count), value)
-}
-
-spec fn is_read_from<T: Owned + Copy>(samples: [Sample<T>], rank: Int, value: T) -> Bool {
-  any at in 0..samples.size {
-    is_nearest(samples, rank, at) and identical(samples[at].value, value)
-  }
-}
-
-pub proof fn Summary.higher_quantile_is_never_lower(self, low: Fraction, high: Fraction) {
-  spec applies = @order.is_consistent() and low <= high
-
-  claim if applies and @quantile(low) is some(a) and @quantile(high) is some(b) {
-    @order.at_most(a, b)
-  }
-
-  // Both calls read the same samples.
-  if applies and @quantile(low) is some(a) and @quantile(high) is some(b) {
-    @answers_rise(a, b, low.units, high.units, 1_000_000_000)
-  }
 }
