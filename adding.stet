@@ -25,8 +25,7 @@ pub fn Summary.add(edit self, take value: T) fails Incomparable | CountTooLarge 
   if not @order.at_most(value, value) { fail Incomparable {} }
   if @count == Size.largest() { fail CountTooLarge {} }
 
-  // A batch is just enough values to allow one more rank of error.
-  batch_size = whole.ceil_div(@error.units)
+  batch_size = batch_size_for(@error)
   if @pending.size + 1 < batch_size {
     @pending.push(value)
     @count += 1
@@ -49,7 +48,7 @@ fn Summary.finish_batch(edit self, take value: T, batch_size: Int) {
   @pending.push(value)
   @count += 1
   batch_number = @count / batch_size
-  widest_gap = 2 * tolerance_of(@error, @count) + 1
+  widest_gap = widest_gap_for(@error, @count)
 
   sampled = @sampled
   spec arrived = @pending

@@ -33,7 +33,7 @@ pub fn Summary.change_error(edit self, error: RankError) fails ErrorTooSmall {
 
   samples = @all_samples()
   proof close_enough_for(error, samples, @count, @error)
-  if not ranks_fit(samples, @count, 2 * tolerance_of(error, @count) + 1) { fail ErrorTooSmall {} }
+  if not ranks_fit(samples, @count, widest_gap_for(error, @count)) { fail ErrorTooSmall {} }
   @start_again(samples, error)
 }
 

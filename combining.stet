@@ -77,14 +77,14 @@ fn Summary.take_in(edit self, theirs: [Sample<T>], added: Size, their: ProofOnly
 
   var samples = interleaved(@all_samples(), theirs, @order, proof_only(our), their)
   spec joined = samples
-  batch_size = whole.ceil_div(@error.units)
+  batch_size = batch_size_for(@error)
   batches_before = (@count - @pending.size) / batch_size
 
   @pending.clear()
   @count += added
   @sampled = proof_only(History { values: our.stream + their.stream })
   @only_added = proof_only(false)
-  widest_gap = 2 * tolerance_of(@error, @count) + 1
+  widest_gap = widest_gap_for(@error, @count)
 
   // The samples age as if the other's values had all been added just now, and then the batches
   // that they'd fill had passed. The other's gaps use up at most half of the room that those

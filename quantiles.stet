@@ -136,6 +136,22 @@ fn tolerance_of(error: RankError, count: Size) -> Int {
   count.mul_div(error.units, whole, :floor) else never
 }
 
+// Returns how many ranks wide a gap between samples may be. An answer is off by at most half of a
+// gap, so this is the widest that keeps it within the tolerance.
+fn widest_gap_for(error: RankError, count: Size) -> Int {
+  claim result == gap_limit(error, count)
+
+  2 * tolerance_of(error, count) + 1
+}
+
+// Returns how many values make a batch, which is just enough to allow one more rank of error. So
+// each batch lets the gaps widen, and makes room to drop samples.
+fn batch_size_for(error: RankError) -> Int {
+  claim result == values_per_rank(error)
+
+  whole.ceil_div(error.units)
+}
+
 // Returns how many values the summary holds, which is what its memory depends on.
 pub fn Summary.retained(self) -> Int {
   claim result == @samples.size + @pending.size

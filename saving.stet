@@ -74,9 +74,9 @@ pub fn Summary.restore_ordered_by(
   if not are_in_order(samples, order) { fail :out_of_order }
 
   // `add` never leaves a whole batch waiting, and queries would be slow if there were more.
-  if pending.size >= whole.ceil_div(error.units) { fail :ranks_do_not_fit }
+  if pending.size >= batch_size_for(error) { fail :ranks_do_not_fit }
   sampled_count = Size.of(count - pending.size) else fail :ranks_do_not_fit
-  if not ranks_fit(samples, sampled_count, 2 * tolerance_of(error, sampled_count) + 1) {
+  if not ranks_fit(samples, sampled_count, widest_gap_for(error, sampled_count)) {
     fail :ranks_do_not_fit
   }
 
