@@ -4,7 +4,7 @@
 part proofs/aging, proofs/counting, proofs/weighing
 
 import ./compression { is_compact }
-import ./samples { Sample, is_ranked, starts_well }
+import ./samples { Sample, floor_at, is_ranked, starts_well }
 
 // No sample gets this old, since the count is at most 2^56.
 pub const band_limit = 60
@@ -59,11 +59,6 @@ pub spec fn comes_from<T: Owned>(sample: Sample<T>, before: [Sample<T>], widest_
   }
 }
 
-// Where the gap after these samples starts.
-pub spec fn floor_of<T: Owned>(samples: [Sample<T>]) -> Int {
-  if samples.size == 0 { 0 } else { samples[samples.size - 1].min_rank }
-}
-
 pub spec fn has_older<T: Owned>(samples: [Sample<T>], band: Int) -> Bool {
   any sample in samples { sample.band > band }
 }
@@ -77,7 +72,7 @@ pub spec fn has_older<T: Owned>(samples: [Sample<T>], band: Int) -> Bool {
 pub spec fn weight<T: Owned>(samples: [Sample<T>], ceiling: Int, band: Int) -> Int {
   last = samples.last() else return 0
   rest = samples[..samples.size - 1]
-  below = last.min_rank - floor_of(rest)
+  below = last.min_rank - floor_at(rest, rest.size)
   above = if has_older(rest, band) { ceiling - last.max_rank } else { 0 }
   weight(rest, last.max_rank, band) + if last.band <= band { 2 * below + above } else { 0 }
 }

@@ -6,11 +6,10 @@
 // - It takes with it the whole run of younger samples just before it, or else it stays.
 
 import ./bands {
-  band_limit, floor_of, have_aged, have_bands, is_no_heavier, weighing_a_dropped_run,
-  weighing_a_moved_sample,
+  band_limit, have_aged, have_bands, is_no_heavier, weighing_a_dropped_run, weighing_a_moved_sample,
 }
 import ./order { Order }
-import ./samples { Sample, describes, is_ranked, starts_well }
+import ./samples { Sample, ceiling_at, describes, floor_at, is_ranked, starts_well }
 
 // Moves samples up a band as they age. Those in band b move at each batch whose number is a
 // multiple of 2^b, so each band lasts about twice as long as the one before, and is never split up.
@@ -57,7 +56,7 @@ fn band_after(start: Int, from: Size, to: Size) -> Int {
 // first and the last always stay.
 pub fn compressed<T: Owned>(take samples: List<Sample<T>>, widest_gap: Int) -> List<Sample<T>> {
   spec all = old samples
-  spec count = if all.size == 0 { 0 } else { all[all.size - 1].min_rank }
+  spec count = floor_at(all, all.size)
   spec was_ranked = is_ranked(all, count, widest_gap)
 
   claim every sample in result {
@@ -170,11 +169,6 @@ spec fn last_has_to_stay<T: Owned>(kept: [Sample<T>], next: Sample<T>, widest_ga
       next.max_rank - kept[i].min_rank > widest_gap
     }
   }
-}
-
-// Where the gap before samples[at] ends. One past the last rank ends the gap after the last sample.
-spec fn ceiling_at<T: Owned>(samples: [Sample<T>], at: Int) -> Int {
-  if 0 <= at < samples.size { samples[at].max_rank } else { floor_of(samples) + 1 }
 }
 
 // What's kept of the first `done` samples weighs no more than they did.

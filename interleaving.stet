@@ -9,7 +9,8 @@ part proofs/interleaving
 import ./bands { have_bands }
 import ./order { Order }
 import ./samples {
-  Sample, describes, is_ranked, pushing_keeps_ranks, pushing_keeps_truth, starts_well,
+  Sample, ceiling_at, describes, floor_at, is_ranked, pushing_keeps_ranks, pushing_keeps_truth,
+  starts_well,
 }
 
 // What a list of samples stands for, and the limit on its gaps.

@@ -7,8 +7,7 @@
 part proofs/merging, proofs/reading, proofs/standing_in
 
 import ./bands {
-  band_limit, comes_from, floor_of, have_bands, is_no_heavier, weighing_a_moved_sample,
-  weighing_a_new_sample,
+  band_limit, comes_from, have_bands, is_no_heavier, weighing_a_moved_sample, weighing_a_new_sample,
 }
 import ./order { History, Order }
 
@@ -52,7 +51,7 @@ internal fn merged<T: Owned + Copy>(
   out.reserve(samples.size + batch.size)
   for at, sample in take samples {
     // `passed` is the lower end of the gap before this sample.
-    invariant passed == merge.floor(at) and 0 <= placed <= batch.size
+    invariant passed == floor_at(merge.samples, at) and 0 <= placed <= batch.size
 
     // The output so far is right. Each lemma below carries that past one push.
     invariant merge.has_reached(out, at, placed, order)
@@ -188,6 +187,16 @@ pub fn ranks_fit<T: Owned>(samples: [Sample<T>], count: Size, widest_gap: Int) -
 }
 
 // The claims above are written in terms of these definitions, which are never compiled.
+
+// The two ends of the gap before samples[at]. At `samples.size`, that's the gap after the last
+// sample, which is one rank wide.
+pub spec fn floor_at<T: Owned>(samples: [Sample<T>], at: Int) -> Int {
+  if 0 < at <= samples.size { samples[at - 1].min_rank } else { 0 }
+}
+
+pub spec fn ceiling_at<T: Owned>(samples: [Sample<T>], at: Int) -> Int {
+  if 0 <= at < samples.size { samples[at].max_rank } else { floor_at(samples, samples.size) + 1 }
+}
 
 // The bounds start at rank 1 and rise, and no gap is too wide.
 pub spec fn starts_well<T: Owned>(samples: [Sample<T>], widest_gap: Int) -> Bool {

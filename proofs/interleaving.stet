@@ -2,16 +2,7 @@
 
 part of interleaving
 
-// The two ends of the gap that's just before samples[at].
-spec fn floor_at<T: Owned>(samples: [Sample<T>], at: Int) -> Int {
-  if 0 < at <= samples.size { samples[at - 1].min_rank } else { 0 }
-}
-
-spec fn ceiling_at<T: Owned>(samples: [Sample<T>], at: Int) -> Int {
-  if 0 <= at < samples.size { samples[at].max_rank } else { floor_at(samples, samples.size) + 1 }
-}
-
-// A value belongs in that gap.
+// A value belongs in the gap before samples[at].
 spec fn falls_at<T: Owned + Copy>(
   samples: [Sample<T>],
   at: Int,

@@ -19,15 +19,6 @@ spec fn Merge.starts_true(self, order: Order<T>) -> Bool {
     and order.is_sorted(@batch)
 }
 
-// The two ends of the gap that's just before samples[at].
-spec fn Merge.floor(self, at: Int) -> Int {
-  if 0 < at <= @samples.size { @samples[at - 1].min_rank } else { 0 }
-}
-
-spec fn Merge.ceiling(self, at: Int) -> Int {
-  if 0 <= at < @samples.size { @samples[at].max_rank } else { @seen.size + 1 }
-}
-
 // A value belongs between the first `at` samples and the rest, and likewise in the batch.
 spec fn Merge.belongs_at(self, value: T, at: Int, placed: Int, order: Order<T>) -> Bool {
   0 <= at <= @samples.size
@@ -42,7 +33,13 @@ spec fn Merge.belongs_at(self, value: T, at: Int, placed: Int, order: Order<T>) 
 // placed.
 spec fn Merge.has_weighed(self, out: [Sample<T>], at: Int, placed: Int) -> Bool {
   0 <= at <= @samples.size
-    and is_no_heavier(out, @ceiling(at) + placed, @samples[..at], @ceiling(at), 3 * placed)
+    and is_no_heavier(
+      out,
+      ceiling_at(@samples, at) + placed,
+      @samples[..at],
+      ceiling_at(@samples, at),
+      3 * placed,
+    )
 }
 
 // The output is right for the first `at` samples and the first `placed` values of the batch.
@@ -58,8 +55,8 @@ spec fn Merge.has_reached(self, out: [Sample<T>], at: Int, placed: Int, order: O
   last = out[out.size - 1]
   (if @starts_ranked() {
     starts_well(out, @widest_gap)
-      and last.min_rank == @floor(at) + placed
-      and last.max_rank < @ceiling(at) + placed
+      and last.min_rank == floor_at(@samples, at) + placed
+      and last.max_rank < ceiling_at(@samples, at) + placed
   })
     and if @starts_true(order) {
       describes(out, @seen + @batch, order) and @belongs_at(last.value, at, placed, order)
@@ -77,15 +74,16 @@ proof fn placing_a_value<T: Owned + Copy>(
   require merge.has_reached(out, at, placed, order), placed < merge.batch.size
   require at == merge.samples.size
     or not order.at_most(merge.samples[at].value, merge.batch[placed])
-  require identical(new.value, merge.batch[placed]), new.min_rank == merge.floor(at) + placed + 1
+  require identical(new.value, merge.batch[placed]),
+    new.min_rank == floor_at(merge.samples, at) + placed + 1
   require new.band == 0
-  require if merge.starts_ranked() { new.max_rank == merge.ceiling(at) + placed }
+  require if merge.starts_ranked() { new.max_rank == ceiling_at(merge.samples, at) + placed }
   claim merge.has_reached(out + [new], at, placed + 1, order)
 
   // The gap that the value goes into is no wider than before.
   if merge.starts_ranked() {
     pushing_keeps_ranks(out, new, merge.widest_gap)
-    weighing_a_new_sample(out, new, merge.samples[..at], merge.ceiling(at), 3 * placed)
+    weighing_a_new_sample(out, new, merge.samples[..at], ceiling_at(merge.samples, at), 3 * placed)
   }
 
   if merge.starts_true(order) {
@@ -117,12 +115,19 @@ proof fn passing_a_sample<T: Owned + Copy>(
   require merge.has_reached(out, at, placed, order), at < merge.samples.size
   require placed == merge.batch.size or order.at_most(merge.samples[at].value, merge.batch[placed])
   require identical(moved.value, merge.samples[at].value), moved.band == merge.samples[at].band
-  require moved.min_rank == merge.floor(at + 1) + placed,
-    moved.max_rank == merge.ceiling(at) + placed
+  require moved.min_rank == floor_at(merge.samples, at + 1) + placed,
+    moved.max_rank == ceiling_at(merge.samples, at) + placed
   claim merge.has_reached(out + [moved], at + 1, placed, order)
 
   if merge.starts_ranked() {
-    weighing_a_moved_sample(out, moved, merge.samples, at, merge.ceiling(at + 1), 3 * placed)
+    weighing_a_moved_sample(
+      out,
+      moved,
+      merge.samples,
+      at,
+      ceiling_at(merge.samples, at + 1),
+      3 * placed,
+    )
   }
 
   if merge.starts_true(order) {

@@ -11,7 +11,7 @@ pub spec fn stand_in<T: Owned + Copy>(samples: [Sample<T>]) -> [T] {
 
   last = samples.last() else return []
   rest = samples[..samples.size - 1]
-  stand_in(rest) + copies(last.value, last.min_rank - floor_of(rest))
+  stand_in(rest) + copies(last.value, last.min_rank - floor_at(rest, rest.size))
 }
 
 spec fn copies<T: Owned + Copy>(value: T, count: Int) -> [T] {
@@ -40,7 +40,7 @@ proof fn a_stand_in_has_the_samples<T: Owned + Copy>(samples: [Sample<T>]) {
     every i in 0..j { samples[i].min_rank < samples[j].min_rank }
   }
 
-  claim stand_in(samples).size == floor_of(samples)
+  claim stand_in(samples).size == floor_at(samples, samples.size)
   claim every sample in samples {
     sample.min_rank <= stand_in(samples).size
       and identical(stand_in(samples)[sample.min_rank - 1], sample.value)

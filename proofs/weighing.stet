@@ -81,7 +81,7 @@ pub proof fn weighing_a_new_sample<T: Owned>(
   extra: Int,
 ) {
   require is_no_heavier(out, new.max_rank, before, ceiling, extra)
-  require new.band == 0, new.min_rank == floor_of(out) + 1
+  require new.band == 0, new.min_rank == floor_at(out, out.size) + 1
   claim is_no_heavier(out + [new], new.max_rank + 1, before, ceiling, extra + 3)
 }
 
@@ -100,7 +100,7 @@ pub proof fn weighing_a_moved_sample<T: Owned>(
   require 0 <= at < before.size
   require is_no_heavier(out, moved.max_rank, before[..at], sample.max_rank, extra)
   require moved.band == sample.band
-  require moved.min_rank - floor_of(out) == sample.min_rank - floor_of(before[..at])
+  require moved.min_rank - floor_at(out, out.size) == sample.min_rank - floor_at(before, at)
 
   claim is_no_heavier(out + [moved], ceiling + shift, before[..at + 1], ceiling, extra)
 }
@@ -122,7 +122,7 @@ proof fn weight_of_a_run<T: Owned>(
   claim gained >= 0
   claim if every i in start..samples.size { samples[i].band <= band } {
     gained
-      >= 2 * (floor_of(samples) - floor_of(head))
+      >= 2 * (floor_at(samples, samples.size) - floor_at(samples, start))
         + if has_older(head, band) { ceiling - samples[start].max_rank } else { 0 }
   }
 
