@@ -60,16 +60,14 @@ fn Summary.finish_batch(edit self, take value: T, batch_size: Int) {
   promote(edit @samples, batch_number)
   spec aged = @samples
   proof survivors_stay_true(old @samples, aged, sampled.values, @order)
-  proof aging_keeps_bands(old @samples, aged, batch_number)
-  proof if @only_added { aging_keeps_room(old @samples, aged, batch_number, old_gap) }
+  proof aging_keeps_bands_and_room(old @samples, aged, batch_number, old_gap)
 
   @order.sort(edit @pending)
   samples = merged(replace(edit @samples, []), @pending, @order, sampled, proof_only(old_gap))
   proof reordering_keeps_truth(samples, sampled.values, @pending, arrived, @order)
-  proof newcomers_have_bands(aged, samples, old_gap)
+  proof merging_keeps_bands_and_room(aged, samples, batch_number, old_gap, widest_gap)
   proof if @only_added {
-    newcomers_have_room(aged, samples, batch_number, old_gap, widest_gap)
-    a_batch_stays_light(old @samples, aged, samples, old_count, batch_number, batch_size, old_gap)
+    a_batch_stays_light(old @samples, aged, samples, old_count, batch_number, batch_size)
   }
 
   prove is_ranked(samples, @count, widest_gap)
@@ -81,9 +79,8 @@ fn Summary.finish_batch(edit self, take value: T, batch_size: Int) {
 
   // Dropping some leaves the rest true, and keeps what the bound on memory needs.
   proof survivors_stay_true(uncompressed, @samples, @sampled.values, @order)
-  proof survivors_have_bands(uncompressed, @samples)
+  proof dropping_keeps_bands_and_room(uncompressed, @samples, batch_number, widest_gap)
   proof if @only_added {
-    survivors_have_room(uncompressed, @samples, batch_number, widest_gap)
     survivors_stay_light(uncompressed, @samples, @count, batch_number, batch_size)
   }
 

@@ -4,7 +4,7 @@
 part proofs/aging, proofs/counting, proofs/weighing
 
 import ./compression { is_compact }
-import ./samples { Sample, floor_at, is_ranked, starts_well }
+import ./samples { Sample, are_among, floor_at, is_ranked, starts_well }
 
 // No sample gets this old, since the count is at most 2^56.
 pub const band_limit = 60
@@ -30,8 +30,7 @@ pub spec fn have_room<T: Owned>(samples: [Sample<T>], batches: Int, widest_gap: 
   opaque
 
   every sample in samples {
-    0 <= sample.band < band_limit
-      and sample.max_rank - sample.min_rank + room(sample.band, batches) < widest_gap
+    sample.max_rank - sample.min_rank + room(sample.band, batches) < widest_gap
   }
 }
 
@@ -118,6 +117,7 @@ pub spec fn are_well_kept<T: Owned>(
   batch_size >= 2
     and is_ranked(samples, count, widest_gap)
     and is_compact(samples, widest_gap)
+    and have_bands(samples)
     and have_room(samples, batches, widest_gap)
     and are_light(samples, count, batches, batch_size)
 }

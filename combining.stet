@@ -96,6 +96,6 @@ fn Summary.take_in(edit self, theirs: [Sample<T>], added: Size, their: ProofOnly
 
   @samples = compressed(samples, widest_gap)
   proof survivors_stay_true(aged, @samples, @sampled.values, @order)
-  proof survivors_have_bands(aged, @samples)
+  proof dropping_keeps_bands_and_room(aged, @samples, @count / batch_size, widest_gap)
   @samples.shrink_to_fit()  // There's room for all of the other's, which may be far more.
 }

@@ -9,7 +9,7 @@ import ./bands {
   band_limit, have_aged, have_bands, is_no_heavier, weighing_a_dropped_run, weighing_a_moved_sample,
 }
 import ./order { Order }
-import ./samples { Sample, ceiling_at, describes, floor_at, is_ranked, starts_well }
+import ./samples { Sample, are_among, ceiling_at, describes, floor_at, is_ranked, starts_well }
 
 // Moves samples up a band as they age. Those in band b move at each batch whose number is a
 // multiple of 2^b, so each band lasts about twice as long as the one before, and is never split up.
@@ -59,10 +59,7 @@ pub fn compressed<T: Owned>(take samples: List<Sample<T>>, widest_gap: Int) -> L
   spec count = floor_at(all, all.size)
   spec was_ranked = is_ranked(all, count, widest_gap)
 
-  claim every sample in result {
-    any other in all { identical(other, sample) }
-  }
-
+  claim are_among(result, all)
   claim result.size <= all.size
   claim if was_ranked { is_ranked(result, count, widest_gap) }
   claim if was_ranked { is_compact(result, widest_gap) }
@@ -71,9 +68,7 @@ pub fn compressed<T: Owned>(take samples: List<Sample<T>>, widest_gap: Int) -> L
   var kept = List<Sample<T>>()
   kept.reserve(samples.size)
   for at, next in take samples {
-    invariant every sample in kept {
-      any other in all { identical(other, sample) }
-    }
+    invariant are_among(kept, all)
 
     // Nothing that's kept so far could be dropped.
     invariant if was_ranked { is_compact(kept, widest_gap) }

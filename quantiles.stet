@@ -11,9 +11,8 @@ part proofs/adding, proofs/combining, proofs/changing, proofs/queries
 
 import json { Json }
 import ./bands {
-  a_batch_stays_light, aging_keeps_bands, aging_keeps_room, have_bands, newcomers_have_bands,
-  survivors_have_bands, are_well_kept, newcomers_have_room, samples_are_few, survivors_have_room,
-  survivors_stay_light,
+  a_batch_stays_light, aging_keeps_bands_and_room, are_well_kept, dropping_keeps_bands_and_room,
+  have_bands, merging_keeps_bands_and_room, samples_are_few, survivors_stay_light,
 }
 import ./interleaving { Source, interleaved }
 import ./compression { compressed, promote, promote_through, survivors_stay_true }

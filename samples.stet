@@ -245,6 +245,13 @@ pub spec fn follow<T: Owned + Copy>(samples: [Sample<T>], order: Order<T>) -> Bo
     and every i in 1..samples.size { order.at_most(samples[i - 1].value, samples[i].value) }
 }
 
+// Each sample is one of the earlier ones, unchanged.
+pub spec fn are_among<T: Owned>(samples: [Sample<T>], earlier: [Sample<T>]) -> Bool {
+  every sample in samples {
+    any other in earlier { identical(other, sample) }
+  }
+}
+
 pub spec fn is_held<T: Owned + Copy>(samples: [Sample<T>], value: T) -> Bool {
   any sample in samples { identical(sample.value, value) }
 }

@@ -1,4 +1,4 @@
-// Why a sample's room grows with its band.
+// Why a sample's band stays in range, and its room grows with its band.
 
 part of bands
 
@@ -28,15 +28,21 @@ proof fn room_after_a_batch(band: Int, batch_number: Size) {
   span_after_a_batch(band, batch_number)
 }
 
-pub proof fn aging_keeps_room<T: Owned>(
+// A batch takes three steps, and each has a lemma below. The bands stay in range in any summary,
+// and one whose samples had room still has it.
+
+pub proof fn aging_keeps_bands_and_room<T: Owned>(
   before: [Sample<T>],
   after: [Sample<T>],
   batch_number: Size,
   widest_gap: Int,
 ) {
-  require batch_number > 0, have_aged(before, after, batch_number)
-  require have_room(before, batch_number - 1, widest_gap)
-  claim have_room(after, batch_number, widest_gap + 2)
+  require batch_number > 0, have_aged(before, after, batch_number), have_bands(before)
+
+  claim have_bands(after)
+  claim if have_room(before, batch_number - 1, widest_gap) {
+    have_room(after, batch_number, widest_gap + 2)
+  }
 
   prove every i in 0..after.size {
     0 <= after[i].band < band_limit
@@ -46,53 +52,29 @@ pub proof fn aging_keeps_room<T: Owned>(
   }
 }
 
-// After a batch has been merged and compressed, there's room in any gap that's two ranks wider.
-pub proof fn newcomers_have_room<T: Owned>(
+// After a batch has been merged, there's room in any gap that's two ranks wider.
+pub proof fn merging_keeps_bands_and_room<T: Owned>(
   before: [Sample<T>],
   after: [Sample<T>],
   batches: Int,
   old_gap: Int,
   new_gap: Int,
 ) {
-  require have_room(before, batches, old_gap + 2), new_gap >= old_gap + 2
+  require have_bands(before), new_gap >= old_gap + 2
   require every sample in after { comes_from(sample, before, old_gap) }
-  claim have_room(after, batches, new_gap)
+
+  claim have_bands(after)
+  claim if have_room(before, batches, old_gap + 2) { have_room(after, batches, new_gap) }
 }
 
-pub proof fn survivors_have_room<T: Owned>(
+pub proof fn dropping_keeps_bands_and_room<T: Owned>(
   before: [Sample<T>],
   after: [Sample<T>],
   batches: Int,
   widest_gap: Int,
 ) {
-  require have_room(before, batches, widest_gap)
-  require every sample in after {
-    any other in before { identical(other, sample) }
-  }
-
-  claim have_room(after, batches, widest_gap)
-}
-
-// Even in a summary whose memory isn't limited, no band leaves its range.
-pub proof fn aging_keeps_bands<T: Owned>(
-  before: [Sample<T>],
-  after: [Sample<T>],
-  batch_number: Size,
-) {
-  require batch_number > 0, have_aged(before, after, batch_number), have_bands(before)
-  claim have_bands(after)
-}
-
-pub proof fn newcomers_have_bands<T: Owned>(before: [Sample<T>], after: [Sample<T>], gap: Int) {
-  require have_bands(before), every sample in after { comes_from(sample, before, gap) }
-  claim have_bands(after)
-}
-
-pub proof fn survivors_have_bands<T: Owned>(before: [Sample<T>], after: [Sample<T>]) {
-  require have_bands(before)
-  require every sample in after {
-    any other in before { identical(other, sample) }
-  }
+  require have_bands(before), are_among(after, before)
 
   claim have_bands(after)
+  claim if have_room(before, batches, widest_gap) { have_room(after, batches, widest_gap) }
 }

@@ -42,10 +42,8 @@ pub proof fn a_batch_stays_light<T: Owned>(
   count: Int,
   batch_number: Size,
   batch_size: Int,
-  old_gap: Int,
 ) {
-  require batch_number > 0, have_aged(before, aged, batch_number)
-  require have_room(before, batch_number - 1, old_gap)
+  require batch_number > 0, have_aged(before, aged, batch_number), have_bands(before)
   require are_light(before, count, batch_number - 1, batch_size)
   require is_no_heavier(after, count + batch_size + 1, aged, count + 1, 3 * batch_size)
   claim are_light(after, count + batch_size, batch_number, batch_size)
