@@ -34,8 +34,7 @@ pub fn Summary.add(edit self, take value: T) fails Incomparable | CountTooLarge 
   }
 }
 
-// Adds a batch's last value, merges the batch into the samples, and drops the samples that are no
-// longer needed.
+// Adds a batch's last value, and moves the whole batch into the samples.
 fn Summary.finish_batch(edit self, take value: T, batch_size: Int) {
   proved require @order.at_most(value, value)
   proved require batch_size == values_per_rank(@error) and batch_size == @pending.size + 1
@@ -50,38 +49,38 @@ fn Summary.finish_batch(edit self, take value: T, batch_size: Int) {
   batch_number = @count / batch_size
   widest_gap = widest_gap_for(@error, @count)
 
+  // These are only for the proof.
   sampled = @sampled
   spec arrived = @pending
   spec old_count = sampled.values.size
   spec old_gap = gap_limit(@error, old_count)
-  proof a_batch_widens_gaps(@error, old_count)
   @sampled = proof_only(History { values: @sampled.values + @pending })
 
+  // Age the samples, sort the batch, merge the two, and drop what's no longer needed.
   promote(edit @samples, batch_number)
   spec aged = @samples
-  proof survivors_stay_true(old @samples, aged, sampled.values, @order)
-  proof aging_keeps_bands_and_room(old @samples, aged, batch_number, old_gap)
-
   @order.sort(edit @pending)
   samples = merged(replace(edit @samples, []), @pending, @order, sampled, proof_only(old_gap))
-  proof reordering_keeps_truth(samples, sampled.values, @pending, arrived, @order)
-  proof merging_keeps_bands_and_room(aged, samples, batch_number, old_gap, widest_gap)
-  proof if @only_added {
-    a_batch_stays_light(old @samples, aged, samples, old_count, batch_number, batch_size)
-  }
-
-  prove is_ranked(samples, @count, widest_gap)
-
-  // The merged samples are true of the whole stream.
-  prove if @order.is_consistent() { describes(samples, @sampled.values, @order) }
-  spec uncompressed = samples
+  spec joined = samples
   @samples = compressed(samples, widest_gap)
 
-  // Dropping some leaves the rest true, and keeps what the bound on memory needs.
-  proof survivors_stay_true(uncompressed, @samples, @sampled.values, @order)
-  proof dropping_keeps_bands_and_room(uncompressed, @samples, batch_number, widest_gap)
-  proof if @only_added {
-    survivors_stay_light(uncompressed, @samples, @count, batch_number, batch_size)
+  proof {
+    // The samples are true of the whole stream, with no gap that's too wide.
+    a_batch_widens_gaps(@error, old_count)
+    survivors_stay_true(old @samples, aged, sampled.values, @order)
+    reordering_keeps_truth(joined, sampled.values, @pending, arrived, @order)
+    prove is_ranked(joined, @count, widest_gap)
+    prove if @order.is_consistent() { describes(joined, @sampled.values, @order) }
+    survivors_stay_true(joined, @samples, @sampled.values, @order)
+
+    // Each step keeps what the bound on memory needs.
+    aging_keeps_bands_and_room(old @samples, aged, batch_number, old_gap)
+    merging_keeps_bands_and_room(aged, joined, batch_number, old_gap, widest_gap)
+    dropping_keeps_bands_and_room(joined, @samples, batch_number, widest_gap)
+    if @only_added {
+      a_batch_stays_light(old @samples, aged, joined, old_count, batch_number, batch_size)
+      survivors_stay_light(joined, @samples, @count, batch_number, batch_size)
+    }
   }
 
   @pending.clear()
