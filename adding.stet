@@ -65,11 +65,13 @@ fn Summary.finish_batch(edit self, take value: T, batch_size: Int) {
   @samples = compressed(samples, widest_gap)
 
   proof {
-    // The samples are true of the whole stream, with no gap that's too wide.
+    // Aging and sorting change no bounds, and merging widens no gap.
     a_batch_widens_gaps(@error, old_count)
     survivors_stay_true(old @samples, aged, sampled.values, @order)
     reordering_keeps_truth(joined, sampled.values, @pending, arrived, @order)
     prove is_ranked(joined, @count, widest_gap)
+
+    // The merged samples are true of the whole stream, and dropping some leaves the rest true.
     prove if @order.is_consistent() { describes(joined, @sampled.values, @order) }
     survivors_stay_true(joined, @samples, @sampled.values, @order)
 

@@ -68,6 +68,7 @@ pub fn compressed<T: Owned>(take samples: List<Sample<T>>, widest_gap: Int) -> L
   var kept = List<Sample<T>>()
   kept.reserve(samples.size)
   for at, next in take samples {
+    // A sample is kept as it is, or not at all.
     invariant are_among(kept, all)
 
     // Nothing that's kept so far could be dropped.
