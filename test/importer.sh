@@ -154,13 +154,19 @@ stet prove --thorough
 stet run > printed.txt
 echo '6000 20' | diff - printed.txt
 
-# Each example in the README is a program too.
+# Prints one of the README's blocks, given its language and its number among those.
+readme_block() {
+  awk -v fence="\`\`\`$1" -v wanted="$2" '
+    /^```/ { inside = $0 == fence && ++seen == wanted; next }
+    inside
+  ' "$package/README.md"
+}
+
+# Each example in the README is a program too, and the first prints exactly the lines that it gives.
 examples=$(grep -c '^```stet$' "$package/README.md")
 for number in $(seq "$examples"); do
-  awk -v wanted="$number" '
-    /^```/ { inside = $0 == "```stet" && ++seen == wanted; next }
-    inside
-  ' "$package/README.md" > src/main.stet
+  readme_block stet "$number" > src/main.stet
   stet prove --thorough
-  stet run
+  stet run > printed.txt
+  if [ "$number" = 1 ]; then readme_block text 1 | diff - printed.txt; fi
 done
